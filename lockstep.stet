@@ -1,15 +1,199 @@
-// A processor that checks itself, by running one program on two cores.
+// A processor that checks itself, by running one program on two cores a few cycles apart.
+//
+// The lead core can't write anything. It puts each write in a queue, along with its registers. When
+// the trailing core gets to the same point, the two are compared, and only a match is released.
 
 pub module
 
 must only panic explicitly
 
+import ./machine/core { Core }
 import ./machine/instructions
 
 pub type Bit = instructions.Bit
+pub type Effect = core.Effect
 pub type Instruction = instructions.Instruction
 pub type InvalidProgram = instructions.InvalidProgram
 pub type Register = instructions.Register
 
+const memory_words = 1 << 16
+
+pub type Cycles = Int where it >= 1
+
+pub data Settings {
+  // How far the trailing core is behind the lead. The queue holds at most this many writes.
+  lag: Cycles = 2,
+  // The longest that the cores go without being compared, when they have nothing to write.
+  check_interval: Cycles = 16,
+}
+
+pub type Side = lead | trail
+
+pub type Status =
+  | running
+  | waiting  // Both cores need an input, and the clock stands still until one is fed.
+  | halted
+  | trapped  // Both cores left the program at the same place.
+  | safe_stop
+
+// A value that was sent to a device. Cycles are numbered from 1.
+pub data Output { cycle: Size, device: u16, value: u16 }
+
+// What happened in one call of `run`.
+pub data Report { outputs: List<Output> = [] }
+
+// The pair has halted, trapped or made a safe stop, so an input or a flip would be lost.
+pub data Stopped { status: Status }
+
+Stopped is Shown {
+  fn text(self) -> Text { "the pair has stopped ({@status.name}), and needs a reset" }
+}
+
+// What the lead asked for in one cycle, and how that cycle left it.
+type Proposal { cycle: Size, effect: Effect, state: Core }
+
+pub type Pair {
+  program: List<Instruction>,
+  pub readonly settings: Settings,
+  pub readonly status: Status = :running,
+  // The number of cycles that have been run.
+  pub readonly cycle: Size = 0,
+  memory: Box<[u16; memory_words]> = Box.of([0; memory_words]),
+  // The inputs that come after the checkpoint. Both cores read them from here.
+  inputs: Deque<u16> = Deque(),
+  lead: Core = Core.new(),
+  trail: Core = Core.new(),
+  // The last state that both cores agreed on. Memory and the devices are always at this point.
+  checkpoint: Core = Core.new(),
+  queue: Deque<Proposal> = Deque(),
+  // The cycles that the trailing core still has to sit out, to be `lag` behind.
+  head_start: Int,
+  // The cycles that the lead may still run before it has to be compared.
+  until_check: Int,
+}
+
 // Returns the byte program for these instructions.
 pub fn encode(program: [Instruction]) -> List<u8> { instructions.encode(program) }
+
+// Returns a pair that's ready to run this byte program, with 0 in every register and address.
+pub fn Pair.new(program: [u8], settings: Settings = Settings {}) -> Pair fails InvalidProgram {
+  Pair {
+    program: instructions.decode(program),
+    settings,
+    head_start: settings.lag,
+    until_check: settings.check_interval,
+  }
+}
+
+// Adds values for the program's `input` instructions to read, in order.
+pub fn Pair.feed(edit self, values: [u16]) fails Stopped {
+  if @has_stopped() { fail Stopped { status: @status } }
+
+  for value in values { @inputs.push_back(value) }
+  if not values.is_empty() { @status = :running }
+}
+
+// Flips one bit in one core, before the next cycle.
+pub fn Pair.flip(edit self, side: Side, register: Register, bit: Bit) fails Stopped {
+  if @has_stopped() { fail Stopped { status: @status } }
+
+  match side {
+    :lead => @lead.flip(register, bit)
+    :trail => @trail.flip(register, bit)
+  }
+}
+
+// Runs this many cycles, or fewer if the pair stops or has to wait for an input.
+pub fn Pair.run(edit self, cycles: Size) -> Report {
+  var report = Report {}
+  for _ in 0..cycles {
+    if @status != :running { break }
+    @cycle += 1
+    @step_lead()
+    if @head_start > 0 { @head_start -= 1 } else { @step_trail(edit report) }
+  }
+
+  report
+}
+
+// Says whether the pair has halted, trapped or made a safe stop.
+pub fn Pair.has_stopped(self) -> Bool { @status is :halted | :trapped | :safe_stop }
+
+// Returns what one core has in a register now, whether or not the other agrees.
+pub fn Pair.register(self, side: Side, register: Register) -> u16 {
+  match side {
+    :lead => @lead.get(register)
+    :trail => @trail.get(register)
+  }
+}
+
+// Returns the word at an address. A write that's still in the queue doesn't show here.
+pub fn Pair.read(self, address: u16) -> u16 { @memory.value[address] }
+
+// Returns how many inputs both cores agree that they have read.
+pub fn Pair.inputs_consumed(self) -> Size { @checkpoint.inputs_read }
+
+// Returns how many instructions both cores agree that they have run.
+pub fn Pair.instructions_done(self) -> Size { @checkpoint.instructions_done }
+
+fn Pair.step_lead(edit self) {
+  effect = @lead.step(
+    @program,
+    address => (queued_value(@queue, address) else @memory.value[address]),
+    count => @inputs.get(count - @checkpoint.inputs_read),
+  )
+
+  @until_check -= 1
+  if effect != :nothing or @until_check == 0 {
+    @queue.push_back(Proposal { cycle: @cycle, effect, state: @lead })
+    @until_check = @settings.check_interval
+  }
+}
+
+// The lead has to see its own stores, though they haven't reached memory yet.
+fn queued_value(queue: Deque<Proposal>, address: u16) -> u16? {
+  for at in reverse 0..queue.size {
+    if queue[at].effect is :store(written, value) and written == address { return value }
+  }
+
+  none
+}
+
+fn Pair.step_trail(edit self, edit report: Report) {
+  // What the lead asked for at this point of its own run, if anything.
+  is_due = @queue.first() is some(first) and @cycle - first.cycle == @settings.lag
+  proposed = if is_due { @queue[0].effect } else { Effect.nothing }
+
+  // An input that was fed after the lead looked for it has to be missing for this core too.
+  effect = @trail.step(
+    @program,
+    address => @memory.value[address],
+    count => if proposed == :wait { none } else { @inputs.get(count - @checkpoint.inputs_read) },
+  )
+
+  if not is_due and effect == :nothing { return }
+
+  // A write that matches isn't enough. The checkpoint has to move past it, or a retry would repeat
+  // it, and a checkpoint is only sound if the registers match too.
+  if is_due and effect == proposed and @trail == @queue[0].state {
+    @queue.pop_front()
+    @commit(effect, edit report)
+  } else {
+    @status = :safe_stop
+  }
+}
+
+// Moves the checkpoint up to the trailing core, and releases the effect that both cores had there.
+fn Pair.commit(edit self, effect: Effect, edit report: Report) {
+  for _ in @checkpoint.inputs_read..@trail.inputs_read { @inputs.pop_front() }
+  @checkpoint = @trail
+
+  match effect {
+    :nothing => {}
+    :store(address, value) => @memory.value[address] = value
+    :output(device, value) => report.outputs.push(Output { cycle: @cycle, device, value })
+    :wait => if @inputs.is_empty() { @status = :waiting }
+    :halt => @status = :halted
+    :trap => @status = :trapped
+  }
+}
