@@ -2,6 +2,7 @@
 //
 // The lead core can't write anything. It puts each write in a queue, along with its registers. When
 // the trailing core gets to the same point, the two are compared, and only a match is released.
+// A match is also the new checkpoint, so a retry has no memory to restore and no output to repeat.
 
 pub module
 
@@ -25,6 +26,8 @@ pub data Settings {
   lag: Cycles = 2,
   // The longest that the cores go without being compared, when they have nothing to write.
   check_interval: Cycles = 16,
+  // The retries allowed in a row with no progress. The next disagreement is a safe stop.
+  max_retries: Size = 3,
 }
 
 pub type Side = lead | trail
@@ -39,8 +42,16 @@ pub type Status =
 // A value that was sent to a device. Cycles are numbered from 1.
 pub data Output { cycle: Size, device: u16, value: u16 }
 
+// A comparison that failed. If `lead` and `trail` are the same, the cores' states differed.
+pub data Disagreement { cycle: Size, lead: Effect, trail: Effect, response: Response }
+
+pub type Response = retry | safe_stop
+
 // What happened in one call of `run`.
-pub data Report { outputs: List<Output> = [] }
+pub data Report { outputs: List<Output> = [], disagreements: List<Disagreement> = [] }
+
+// Returns how many times the pair went back to its checkpoint.
+pub fn Report.retries(self) -> Size { @disagreements.count(found => found.response == :retry) }
 
 // The pair has halted, trapped or made a safe stop, so an input or a flip would be lost.
 pub data Stopped { status: Status }
@@ -58,6 +69,7 @@ pub type Pair {
   pub readonly status: Status = :running,
   // The number of cycles that have been run.
   pub readonly cycle: Size = 0,
+  pub readonly retries_without_progress: Size = 0,
   memory: Box<[u16; memory_words]> = Box.of([0; memory_words]),
   // The inputs that come after the checkpoint. Both cores read them from here.
   inputs: Deque<u16> = Deque(),
@@ -77,12 +89,14 @@ pub fn encode(program: [Instruction]) -> List<u8> { instructions.encode(program)
 
 // Returns a pair that's ready to run this byte program, with 0 in every register and address.
 pub fn Pair.new(program: [u8], settings: Settings = Settings {}) -> Pair fails InvalidProgram {
-  Pair {
-    program: instructions.decode(program),
-    settings,
-    head_start: settings.lag,
-    until_check: settings.check_interval,
-  }
+  powered_on(instructions.decode(program), settings)
+}
+
+// Starts the program over, as in a new pair. Memory is zeroed, and unread inputs are dropped.
+pub fn Pair.reset(edit self) { self = powered_on(@program, @settings) }
+
+fn powered_on(take program: List<Instruction>, settings: Settings) -> Pair {
+  Pair { program, settings, head_start: settings.lag, until_check: settings.check_interval }
 }
 
 // Adds values for the program's `input` instructions to read, in order.
@@ -179,12 +193,19 @@ fn Pair.step_trail(edit self, edit report: Report) {
     @queue.pop_front()
     @commit(effect, edit report)
   } else {
-    @status = :safe_stop
+    response = @recover()
+    report.disagreements.push(Disagreement {
+      cycle: @cycle,
+      lead: proposed,
+      trail: effect,
+      response,
+    })
   }
 }
 
 // Moves the checkpoint up to the trailing core, and releases the effect that both cores had there.
 fn Pair.commit(edit self, effect: Effect, edit report: Report) {
+  if @trail.instructions_done > @checkpoint.instructions_done { @retries_without_progress = 0 }
   for _ in @checkpoint.inputs_read..@trail.inputs_read { @inputs.pop_front() }
   @checkpoint = @trail
 
@@ -196,4 +217,21 @@ fn Pair.commit(edit self, effect: Effect, edit report: Report) {
     :halt => @status = :halted
     :trap => @status = :trapped
   }
+}
+
+// Drops the writes that are still queued, and either retries or stops. After a safe stop, the cores
+// keep their registers so that they can be examined.
+fn Pair.recover(edit self) -> Response {
+  @queue.clear()
+  if @retries_without_progress >= @settings.max_retries {
+    @status = :safe_stop
+    return :safe_stop
+  }
+
+  @retries_without_progress += 1
+  @lead = @checkpoint
+  @trail = @checkpoint
+  @head_start = @settings.lag
+  @until_check = @settings.check_interval
+  :retry
 }
