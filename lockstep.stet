@@ -43,7 +43,14 @@ pub type Status =
 pub data Output { cycle: Size, device: u16, value: u16 }
 
 // A comparison that failed. If `lead` and `trail` are the same, the cores' states differed.
-pub data Disagreement { cycle: Size, lead: Effect, trail: Effect, response: Response }
+pub data Disagreement {
+  cycle: Size,
+  // The cycles since the flip. If several flips could be the cause, it counts from the earliest.
+  delay: Int,
+  lead: Effect,
+  trail: Effect,
+  response: Response,
+}
 
 pub type Response = retry | safe_stop
 
@@ -62,6 +69,9 @@ Stopped is Shown {
 
 // What the lead asked for in one cycle, and how that cycle left it.
 type Proposal { cycle: Size, effect: Effect, state: Core }
+
+// A flip that was made after this cycle, and that no comparison has covered yet.
+type Flip { cycle: Size, side: Side }
 
 pub type Pair {
   program: List<Instruction>,
@@ -82,6 +92,8 @@ pub type Pair {
   head_start: Int,
   // The cycles that the lead may still run before it has to be compared.
   until_check: Int,
+  // Oldest first. They only time a disagreement, and play no part in finding one.
+  unchecked_flips: List<Flip> = [],
 }
 
 // Returns the byte program for these instructions.
@@ -111,6 +123,7 @@ pub fn Pair.feed(edit self, values: [u16]) fails Stopped {
 pub fn Pair.flip(edit self, side: Side, register: Register, bit: Bit) fails Stopped {
   if @has_stopped() { fail Stopped { status: @status } }
 
+  @unchecked_flips.push(Flip { cycle: @cycle, side })
   match side {
     :lead => @lead.flip(register, bit)
     :trail => @trail.flip(register, bit)
@@ -193,9 +206,11 @@ fn Pair.step_trail(edit self, edit report: Report) {
     @queue.pop_front()
     @commit(effect, edit report)
   } else {
+    delay = @detection_delay()
     response = @recover()
     report.disagreements.push(Disagreement {
       cycle: @cycle,
+      delay,
       lead: proposed,
       trail: effect,
       response,
@@ -203,11 +218,22 @@ fn Pair.step_trail(edit self, edit report: Report) {
   }
 }
 
+fn Pair.detection_delay(self) -> Int {
+  cause = @unchecked_flips.first_where(flip => flip.is_compared_by(@cycle, @settings.lag))
+  @cycle - (cause else panic("the cores disagreed, though no bit was flipped")).cycle
+}
+
+// What the lead does after a flip isn't compared until the trailing core has caught up with it.
+fn Flip.is_compared_by(self, cycle: Size, lag: Cycles) -> Bool {
+  @side == :trail or cycle - @cycle > lag
+}
+
 // Moves the checkpoint up to the trailing core, and releases the effect that both cores had there.
 fn Pair.commit(edit self, effect: Effect, edit report: Report) {
   if @trail.instructions_done > @checkpoint.instructions_done { @retries_without_progress = 0 }
   for _ in @checkpoint.inputs_read..@trail.inputs_read { @inputs.pop_front() }
   @checkpoint = @trail
+  @unchecked_flips.retain(flip => not flip.is_compared_by(@cycle, @settings.lag))
 
   match effect {
     :nothing => {}
@@ -223,6 +249,7 @@ fn Pair.commit(edit self, effect: Effect, edit report: Report) {
 // keep their registers so that they can be examined.
 fn Pair.recover(edit self) -> Response {
   @queue.clear()
+  @unchecked_flips.clear()
   if @retries_without_progress >= @settings.max_retries {
     @status = :safe_stop
     return :safe_stop

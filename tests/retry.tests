@@ -8,8 +8,15 @@ test "a wrong output is retried, and the right one goes out once" {
   _ = pair.run(1)
   pair.flip(:lead, :r1, 3)
   report = pair.run(100)
-  expect report.disagreements
-    == [Disagreement { cycle: 4, lead: :output(1, 15), trail: :output(1, 7), response: :retry }]
+  expect report.disagreements == [
+    Disagreement {
+      cycle: 4,
+      delay: 3,
+      lead: :output(1, 15),
+      trail: :output(1, 7),
+      response: :retry,
+    },
+  ]
 
   expect values(report) == [7] and report.retries() == 1 and pair.status == :halted
 }
