@@ -1,0 +1,154 @@
+// Random programs, inputs and flips, compared with the plain processor.
+
+import random { Rng }
+
+import ../lockstep { Bit, Instruction, Output, Pair, Register, Settings, Side, encode }
+import ./plain { Machine, PlainPair }
+
+fn random_register(edit rng: Rng) -> Register {
+  if rng.below(24) == 0 {
+    :pc
+  } else {
+    Register.all[rng.below(if rng.chance(0.8) { 3 } else { 7 })]
+  }
+}
+
+// Numbers are mostly small, so that loads meet stores and jumps stay in the program.
+fn random_instruction(edit rng: Rng, size: Int) -> Instruction {
+  a = random_register(edit rng)
+  b = random_register(edit rng)
+  base = if rng.chance(0.7) { Register.r6 } else { b }
+  number = u16(rng.below(if rng.chance(0.9) { 3 } else { 65_536 }))
+  target = u16(rng.below(size))
+  match rng.below(40) {
+    0 => :halt
+    1 => :set(a, number)
+    2 => :move(a, b)
+    3 => :add(a, b)
+    4 => :subtract(a, b)
+    5 => :multiply(a, b)
+    6 => :bit_and(a, b)
+    7 => :bit_or(a, b)
+    8 => :bit_xor(a, b)
+    9 => :shift_left(a, Bit(rng.below(16)))
+    10 => :shift_right(a, Bit(rng.below(16)))
+    11 => :jump(target)
+    12 => :call(a, target)
+    13 => :jump_if_equal(a, b, target)
+    14 => :jump_if_not_equal(a, b, target)
+    15 => :jump_if_less(a, b, target)
+    16..=20 => :add_number(a, number)
+    21..=25 => :load(a, base, number)
+    26..=30 => :store(a, base, number)
+    31..=34 => :input(a)
+    else => :output(a, number)
+  }
+}
+
+fn random_program(edit rng: Rng) -> List<Instruction> {
+  size = rng.between(1, 16)
+  var program = List<Instruction>()
+  for _ in 0..size { program.push(random_instruction(edit rng, size)) }
+  program + [Instruction.jump(0)]
+}
+
+fn random_settings(edit rng: Rng) -> Settings {
+  Settings { lag: rng.between(1, 6), check_interval: rng.between(1, 12), max_retries: rng.below(4) }
+}
+
+type Action = run(Size) | feed(u16) | flip(Side, Register, Bit)
+
+// The bits are mostly the same few, so that flips sometimes cancel or hit both cores alike.
+fn random_action(edit rng: Rng, sides: [Side]) -> Action {
+  bit = Bit(rng.below(if rng.chance(0.8) { 2 } else { 16 }))
+  register = if rng.chance(0.2) { Register.pc } else { random_register(edit rng) }
+  match rng.below(6) {
+    0 if rng.choice(sides) is some(side) => :flip(side, register, bit)
+    1 | 2 => :feed(u16(rng.below(65_536)))
+    else => :run(rng.below(12))
+  }
+}
+
+test "the pair matches the plain one cycle for cycle, with flips in both cores" (seed: u64) {
+  var rng = random.new(seed)
+  program = random_program(edit rng)
+  settings = random_settings(edit rng)
+  var pair = Pair(encode(program), settings), plain = PlainPair(program, settings)
+  for _ in 0..100 {
+    match random_action(edit rng, Side.all) {
+      :run(cycles) => expect pair.run(cycles) == plain.run(cycles)
+      :feed(value) => {
+        pair.feed([value])
+        plain.feed(value)
+      }
+      :flip(side, register, bit) => {
+        pair.flip(side, register, bit)
+        plain.flip(side, register, bit)
+      }
+    }
+
+    expect pair.status == plain.status and pair.cycle == plain.cycle
+    expect_at(pair, plain.checkpoint)
+    for register in Register.all {
+      expect pair.register(:lead, register) == plain.lead.get(register)
+      expect pair.register(:trail, register) == plain.trail.get(register)
+    }
+
+    // Neither core's unreleased stores may show.
+    for address in plain.lead.memory.keys() + plain.trail.memory.keys() {
+      expect pair.read(address) == plain.checkpoint.read(address)
+    }
+
+    if pair.has_stopped() {
+      pair.reset()
+      plain = PlainPair(program, settings)
+    }
+  }
+}
+
+fn expect_at(pair: Pair, machine: Machine) {
+  expect pair.instructions_done() == machine.instructions_done
+  expect pair.inputs_consumed() == machine.inputs_read
+  for address, value in machine.memory { expect pair.read(address) == value }
+}
+
+test "flips in just one core never change what the program does" (seed: u64, side: Side?) {
+  var rng = random.new(seed)
+  program = random_program(edit rng)
+  settings = random_settings(edit rng)
+  sides: List<Side> = if side is some(only) { [only] } else { [] }
+  var pair = Pair(encode(program), settings), inputs = List<u16>(), outputs = List<Output>()
+  for _ in 0..200 {
+    if pair.has_stopped() { break }
+    match random_action(edit rng, sides) {
+      :run(cycles) => {
+        report = pair.run(cycles)
+        outputs.extend(report.outputs)
+        expect side is not none or report.disagreements == []
+        for found in report.disagreements {
+          expect 1 <= found.delay <= settings.lag + settings.check_interval
+        }
+      }
+      :feed(value) => {
+        pair.feed([value])
+        inputs.push(value)
+      }
+      :flip(flipped, register, bit) => pair.flip(flipped, register, bit)
+    }
+  }
+
+  // One core that nobody disturbs, run just as far.
+  var machine = Machine {}, expected = List<(u16, u16)>()
+  for _ in 0..pair.instructions_done() {
+    if machine.step(program, inputs) is :output(device, value) { expected.push((device, value)) }
+  }
+
+  expect outputs.map(output => (output.device, output.value)) == expected
+  expect_at(pair, machine)
+  match pair.status {
+    :running | :safe_stop => {}
+    :waiting => expect machine.step(program, inputs) == :wait
+    :halted => expect machine.step(program, inputs) == :halt
+    :trapped => expect machine.step(program, inputs) == :trap
+  }
+}
