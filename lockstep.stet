@@ -137,7 +137,12 @@ pub fn Pair.run(edit self, cycles: Size) -> Report {
     if @status != :running { break }
     @cycle += 1
     @step_lead()
-    if @head_start > 0 { @head_start -= 1 } else { @step_trail(edit report) }
+    if @head_start > 0 {
+      @head_start -= 1
+    } else {
+      effect = @step_trail()
+      @compare(effect, edit report)
+    }
   }
 
   report
@@ -186,36 +191,43 @@ fn queued_value(queue: Deque<Proposal>, address: u16) -> u16? {
   none
 }
 
-fn Pair.step_trail(edit self, edit report: Report) {
-  // What the lead asked for at this point of its own run, if anything.
-  is_due = @queue.first() is some(first) and @cycle - first.cycle == @settings.lag
-  proposed = if is_due { @queue[0].effect } else { Effect.nothing }
+// Returns the lead's proposal from the point that the trailing core reaches in this cycle.
+fn Pair.due(self) -> read Proposal? {
+  oldest = try @queue.first()
+  if @cycle - oldest.cycle == @settings.lag { oldest } else { none }
+}
 
+fn Pair.step_trail(edit self) -> Effect {
   // An input that was fed after the lead looked for it has to be missing for this core too.
-  effect = @trail.step(
+  lead_waited = @due() is some(proposal) and proposal.effect == :wait
+  @trail.step(
     @program,
     address => @memory.value[address],
-    count => if proposed == :wait { none } else { @inputs.get(count - @checkpoint.inputs_read) },
+    count => if lead_waited { none } else { @inputs.get(count - @checkpoint.inputs_read) },
   )
+}
 
-  if not is_due and effect == :nothing { return }
+// Judges the effect that the trailing core has just had.
+fn Pair.compare(edit self, effect: Effect, edit report: Report) {
+  proposal = @due() else {
+    if effect != :nothing { report.disagreements.push(@disagree(:nothing, effect)) }
+    return
+  }
 
   // A write that matches isn't enough. The checkpoint has to move past it, or a retry would repeat
   // it, and a checkpoint is only sound if the registers match too.
-  if is_due and effect == proposed and @trail == @queue[0].state {
+  if proposal.effect == effect and proposal.state == @trail {
     @queue.pop_front()
     @commit(effect, edit report)
   } else {
-    delay = @detection_delay()
-    response = @recover()
-    report.disagreements.push(Disagreement {
-      cycle: @cycle,
-      delay,
-      lead: proposed,
-      trail: effect,
-      response,
-    })
+    report.disagreements.push(@disagree(proposal.effect, effect))
   }
+}
+
+fn Pair.disagree(edit self, lead: Effect, trail: Effect) -> Disagreement {
+  delay = @detection_delay()
+  response = @recover()
+  Disagreement { cycle: @cycle, delay, lead, trail, response }
 }
 
 fn Pair.detection_delay(self) -> Int {
