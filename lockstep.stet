@@ -95,6 +95,9 @@ pub type Pair {
   // Oldest first. They only time a disagreement, and play no part in finding one.
   unchecked_flips: List<Flip> = [],
 }
+  claim @retries_without_progress <= @settings.max_retries
+  claim @checkpoint.instructions_done <= @trail.instructions_done
+  claim 0 <= @trail.inputs_read - @checkpoint.inputs_read <= @inputs.size
 
 // Returns the byte program for these instructions.
 pub fn encode(program: [Instruction]) -> List<u8> { instructions.encode(program) }
@@ -105,7 +108,11 @@ pub fn Pair.new(program: [u8], settings: Settings = Settings {}) -> Pair fails I
 }
 
 // Starts the program over, as in a new pair. Memory is zeroed, and unread inputs are dropped.
-pub fn Pair.reset(edit self) { self = powered_on(@program, @settings) }
+pub fn Pair.reset(edit self) {
+  claim @status == :running and @retries_without_progress == 0
+
+  self = powered_on(@program, @settings)
+}
 
 fn powered_on(take program: List<Instruction>, settings: Settings) -> Pair {
   Pair { program, settings, head_start: settings.lag, until_check: settings.check_interval }
@@ -113,6 +120,11 @@ fn powered_on(take program: List<Instruction>, settings: Settings) -> Pair {
 
 // Adds values for the program's `input` instructions to read, in order.
 pub fn Pair.feed(edit self, values: [u16]) fails Stopped {
+  claim fails == (old self).has_stopped()
+  claim if old @status == :safe_stop { identical(self, old self) }
+  claim @memory == old @memory and @checkpoint == old @checkpoint
+  claim if succeeds { @inputs.into_list() == (old @inputs).into_list() + values }
+
   if @has_stopped() { fail Stopped { status: @status } }
 
   for value in values { @inputs.push_back(value) }
@@ -121,6 +133,10 @@ pub fn Pair.feed(edit self, values: [u16]) fails Stopped {
 
 // Flips one bit in one core, before the next cycle.
 pub fn Pair.flip(edit self, side: Side, register: Register, bit: Bit) fails Stopped {
+  claim fails == (old self).has_stopped()
+  claim if old @status == :safe_stop { identical(self, old self) }
+  claim @memory == old @memory and @checkpoint == old @checkpoint and @inputs == old @inputs
+
   if @has_stopped() { fail Stopped { status: @status } }
 
   @unchecked_flips.push(Flip { cycle: @cycle, side })
@@ -132,8 +148,30 @@ pub fn Pair.flip(edit self, side: Side, register: Register, bit: Bit) fails Stop
 
 // Runs this many cycles, or fewer if the pair stops or has to wait for an input.
 pub fn Pair.run(edit self, cycles: Size) -> Report {
+  claim if old @status == :safe_stop { identical(self, old self) and result.outputs.is_empty() }
+  claim @status != :running or @cycle == old @cycle + cycles
+  claim before Pair.compare(_, effect, _) {
+    last Pair.step_trail returned produced and effect == produced
+  }
+
+  // The checkpoint never goes back, and each output takes it past another instruction.
+  claim @instructions_done() >= (old self).instructions_done() + result.outputs.size
+
+  // Inputs leave from the front, and just as many as are counted as consumed.
+  claim @inputs_consumed() >= (old self).inputs_consumed()
+  claim has_consumed(old @inputs, @inputs, @inputs_consumed() - (old self).inputs_consumed())
+
   var report = Report {}
-  for _ in 0..cycles {
+  for done in 0..cycles {
+    invariant @cycle == old @cycle + done
+    invariant if old @status == :safe_stop {
+      identical(self, old self) and report.outputs.is_empty()
+    }
+
+    invariant @instructions_done() >= (old self).instructions_done() + report.outputs.size
+    invariant @inputs_consumed() >= (old self).inputs_consumed()
+    invariant has_consumed(old @inputs, @inputs, @inputs_consumed() - (old self).inputs_consumed())
+
     if @status != :running { break }
     @cycle += 1
     @step_lead()
@@ -169,6 +207,19 @@ pub fn Pair.inputs_consumed(self) -> Size { @checkpoint.inputs_read }
 pub fn Pair.instructions_done(self) -> Size { @checkpoint.instructions_done }
 
 fn Pair.step_lead(edit self) {
+  claim identical(self, Pair { ..old self, lead: @lead, queue: @queue, until_check: @until_check })
+
+  // The queue gets nothing but what the lead has just done, and misses none of its writes.
+  claim every at in 0..(old @queue.size) { @queue.get(at) == (old @queue).get(at) }
+  claim every Core.step returned produced {
+    if @queue.size == old @queue.size {
+      produced == :nothing
+    } else {
+      @queue.size == old @queue.size + 1
+        and @queue.last() == Proposal { cycle: @cycle, effect: produced, state: @lead }
+    }
+  }
+
   effect = @lead.step(
     @program,
     address => (queued_value(@queue, address) else @memory.value[address]),
@@ -193,11 +244,19 @@ fn queued_value(queue: Deque<Proposal>, address: u16) -> u16? {
 
 // Returns the lead's proposal from the point that the trailing core reaches in this cycle.
 fn Pair.due(self) -> read Proposal? {
+  claim if result is some(due) {
+    @queue.first() == due and due.cycle + @settings.lag == @cycle
+  }
+
   oldest = try @queue.first()
   if @cycle - oldest.cycle == @settings.lag { oldest } else { none }
 }
 
 fn Pair.step_trail(edit self) -> Effect {
+  claim identical(self, Pair { ..old self, trail: @trail })
+  claim every Core.step returned produced { result == produced }
+  claim if result is :output(_, _) { @trail.instructions_done > @checkpoint.instructions_done }
+
   // An input that was fed after the lead looked for it has to be missing for this core too.
   lead_waited = @due() is some(proposal) and proposal.effect == :wait
   @trail.step(
@@ -209,6 +268,46 @@ fn Pair.step_trail(edit self) -> Effect {
 
 // Judges the effect that the trailing core has just had.
 fn Pair.compare(edit self, effect: Effect, edit report: Report) {
+  spec agree = (old self).due() is some(due) and due.effect == effect and due.state == old @trail
+  spec disagree = not agree and ((old self).due() is not none or effect != :nothing)
+
+  // A write is released exactly when both cores produced it, and nothing else is.
+  claim every address: u16 {
+    @read(address)
+      == if agree and effect is :store(written, value) and written == address {
+        value
+      } else {
+        (old self).read(address)
+      }
+  }
+
+  claim if agree and effect is :output(device, value) {
+    report.outputs == old report.outputs + [Output { cycle: @cycle, device, value }]
+  } else {
+    report.outputs == old report.outputs
+  }
+
+  claim @checkpoint == if agree { old @trail } else { old @checkpoint }
+  claim has_consumed(old @inputs, @inputs, @checkpoint.inputs_read - old @checkpoint.inputs_read)
+  claim @cycle == old @cycle
+
+  claim if not disagree and @status == :safe_stop { old @status == :safe_stop }
+
+  // Each disagreement uses up a retry, or is a safe stop, and only progress earns retries back.
+  claim if disagree and old @retries_without_progress == @settings.max_retries {
+    @status == :safe_stop
+  } else if disagree {
+    @status == old @status
+      and @retries_without_progress == old @retries_without_progress + 1
+      and @lead == @checkpoint
+      and @trail == @checkpoint
+      and @queue.is_empty()
+  } else if @instructions_done() > (old self).instructions_done() {
+    @retries_without_progress == 0
+  } else {
+    @retries_without_progress == old @retries_without_progress
+  }
+
   proposal = @due() else {
     if effect != :nothing { report.disagreements.push(@disagree(:nothing, effect)) }
     return
@@ -260,6 +359,8 @@ fn Pair.commit(edit self, effect: Effect, edit report: Report) {
 // Drops the writes that are still queued, and either retries or stops. After a safe stop, the cores
 // keep their registers so that they can be examined.
 fn Pair.recover(edit self) -> Response {
+  claim never allocates
+
   @queue.clear()
   @unchecked_flips.clear()
   if @retries_without_progress >= @settings.max_retries {
@@ -273,4 +374,11 @@ fn Pair.recover(edit self) -> Response {
   @head_start = @settings.lag
   @until_check = @settings.check_interval
   :retry
+}
+
+// Whether `after` is `before` without its first `count` inputs.
+spec fn has_consumed(before: Deque<u16>, after: Deque<u16>, count: Int) -> Bool {
+  count >= 0
+    and after.size == before.size - count
+    and every at in 0..after.size { after[at] == before[at + count] }
 }

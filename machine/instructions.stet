@@ -136,3 +136,7 @@ fn from_bytes(bytes: [u8; instruction_size]) -> Instruction? {
     else => none
   }
 }
+
+pub proof fn reads_back(instruction: Instruction) {
+  claim from_bytes(instruction.bytes()) == instruction
+}
