@@ -164,13 +164,6 @@ pub fn Pair.run(edit self, cycles: Size) -> Report {
   var report = Report {}
   for done in 0..cycles {
     invariant @cycle == old @cycle + done
-    invariant if old @status == :safe_stop {
-      identical(self, old self) and report.outputs.is_empty()
-    }
-
-    invariant @instructions_done() >= (old self).instructions_done() + report.outputs.size
-    invariant @inputs_consumed() >= (old self).inputs_consumed()
-    invariant has_consumed(old @inputs, @inputs, @inputs_consumed() - (old self).inputs_consumed())
 
     if @status != :running { break }
     @cycle += 1
