@@ -49,7 +49,8 @@ fn random_program(edit rng: Rng) -> List<Instruction> {
   size = rng.between(1, 16)
   var program = List<Instruction>()
   for _ in 0..size { program.push(random_instruction(edit rng, size)) }
-  program + [Instruction.jump(0)]
+  if rng.chance(0.9) { program.push(:jump(0)) }
+  program
 }
 
 fn random_settings(edit rng: Rng) -> Settings {
