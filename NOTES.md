@@ -14,3 +14,13 @@
 5. Too many disagreements without progress cause a safe stop. Nothing is released after it, and only reset clears it.
 6. The cores never disagree unless a bit was flipped, and a flip that matters is found within a known number of cycles.
 7. A checkpoint or a retry never copies memory.
+
+## Other rules
+- A delay counts from the earliest flip that no comparison had covered, even if that one was overwritten and a later one was the cause.
+- A retry also undoes any flip that hadn't been compared yet, and that flip isn't reported.
+- A flip in the lead after it has queued its halt or trap is never found, since the pair stops first.
+- The clock stands still while the pair waits, so a wait adds nothing to a delay. Once fed, the trailing core still repeats the cycles that the lead spent waiting.
+- A halt, a trap and a wait take effect only once both cores agree on them. One core straying there is a disagreement.
+- After a safe stop, memory is as it was at the checkpoint, and each core keeps its registers, so that they can be examined.
+- A program with an unknown opcode, a register above 7 or a shift above 15 is refused when it's loaded, even if that instruction would never run.
+- The program counter wraps, so a program of the full 65,536 instructions goes on at 0 and can't trap.
