@@ -45,7 +45,17 @@ fn random_instruction(edit rng: Rng, size: Int) -> Instruction {
   }
 }
 
-fn random_program(edit rng: Rng) -> List<Instruction> {
+// On the long scale, the queue gets hundreds of entries deep.
+type Scale = short | long
+
+fn random_program(edit rng: Rng, scale: Scale) -> List<Instruction> {
+  match scale {
+    :short => tangled_program(edit rng)
+    :long => storing_loop(edit rng)
+  }
+}
+
+fn tangled_program(edit rng: Rng) -> List<Instruction> {
   size = rng.between(1, 16)
   var program = List<Instruction>()
   for _ in 0..size { program.push(random_instruction(edit rng, size)) }
@@ -53,17 +63,39 @@ fn random_program(edit rng: Rng) -> List<Instruction> {
   program
 }
 
-fn random_settings(edit rng: Rng) -> Settings {
-  Settings { lag: rng.between(1, 6), check_interval: rng.between(1, 12), max_retries: rng.below(4) }
+// One long loop over many addresses, so that a load often needs a store from deep in the queue.
+fn storing_loop(edit rng: Rng) -> List<Instruction> {
+  var program = List<Instruction>()
+  addresses = rng.between(1, 100)
+  for _ in 0..rng.between(20, 300) {
+    register = Register.all[rng.below(3)]
+    address = u16(rng.below(addresses))
+    program.push(match rng.below(50) {
+      0 => :input(register)
+      1..=10 => :add_number(register, u16(rng.below(65_536)))
+      11..=20 => :load(register, :r6, address)
+      21..=25 => :output(register, 0)
+      else => :store(register, :r6, address)
+    })
+  }
+
+  program + [Instruction.jump(0)]
+}
+
+fn random_settings(edit rng: Rng, scale: Scale) -> Settings {
+  lag = if scale == :short { rng.between(1, 6) } else { rng.between(7, 300) }
+  check_interval = rng.between(1, if scale == :long and rng.chance(0.5) { 300 } else { 12 })
+  Settings { lag, check_interval, max_retries: rng.below(4) }
 }
 
 type Action = run(Size) | feed(u16) | flip(Side, Register, Bit)
 
 // The bits are mostly the same few, so that flips sometimes cancel or hit both cores alike.
-fn random_action(edit rng: Rng, sides: [Side]) -> Action {
+fn random_action(edit rng: Rng, sides: [Side], scale: Scale) -> Action {
   bit = Bit(rng.below(if rng.chance(0.8) { 2 } else { 16 }))
   register = if rng.chance(0.2) { Register.pc } else { random_register(edit rng) }
   match rng.below(6) {
+    0 if scale == :long and rng.chance(0.7) => :run(rng.below(300))
     0 if rng.choice(sides) is some(side) => :flip(side, register, bit)
     1 | 2 => :feed(u16(rng.below(65_536)))
     else => :run(rng.below(12))
@@ -71,12 +103,13 @@ fn random_action(edit rng: Rng, sides: [Side]) -> Action {
 }
 
 test "the pair matches the plain one cycle for cycle, with flips in both cores" (seed: u64) {
+  scale = each(Scale.all)
   var rng = random.new(seed)
-  program = random_program(edit rng)
-  settings = random_settings(edit rng)
+  program = random_program(edit rng, scale)
+  settings = random_settings(edit rng, scale)
   var pair = Pair(encode(program), settings), plain = PlainPair(program, settings)
   for _ in 0..100 {
-    match random_action(edit rng, Side.all) {
+    match random_action(edit rng, Side.all, scale) {
       :run(cycles) => expect pair.run(cycles) == plain.run(cycles)
       :feed(value) => {
         pair.feed([value])
@@ -114,14 +147,15 @@ fn expect_at(pair: Pair, machine: Machine) {
 }
 
 test "flips in just one core never change what the program does" (seed: u64, side: Side?) {
+  scale = each(Scale.all)
   var rng = random.new(seed)
-  program = random_program(edit rng)
-  settings = random_settings(edit rng)
+  program = random_program(edit rng, scale)
+  settings = random_settings(edit rng, scale)
   sides: List<Side> = if side is some(only) { [only] } else { [] }
   var pair = Pair(encode(program), settings), inputs = List<u16>(), outputs = List<Output>()
   for _ in 0..200 {
     if pair.has_stopped() { break }
-    match random_action(edit rng, sides) {
+    match random_action(edit rng, sides, scale) {
       :run(cycles) => {
         report = pair.run(cycles)
         outputs.extend(report.outputs)

@@ -1,6 +1,6 @@
 // When writes are released, and how the cores get their inputs.
 
-import ../lockstep { Output, Pair, Settings, Side, Stopped, encode }
+import ../lockstep { Instruction, Output, Pair, Settings, Side, Stopped, encode }
 import ./programs { running_total, send_seven, values }
 
 test "an output is released when the trailing core produces it" {
@@ -29,6 +29,18 @@ test "the lead sees its newest store before memory does" {
   expect pair.read(65_535) == 5
   _ = pair.run(100)
   expect pair.read(65_535) == 6 and pair.status == :halted
+}
+
+test "the lead sees its own store at any depth in a long queue" {
+  lag = each(9, 100, 5000)
+  later_stores = each(0, 8, lag - 2, lag - 1, lag, lag + 1)
+  var program: List<Instruction> = [:set(:r1, 5), :store(:r1, :r0, 1)]
+  program.grow_by(later_stores, :store(:r0, :r0, 0))
+  program.extend([:load(:r2, :r0, 1), :output(:r2, 1), :halt])
+
+  var pair = Pair(encode(program), Settings { lag })
+  report = pair.run(100_000)
+  expect values(report) == [5] and report.disagreements == [] and pair.status == :halted
 }
 
 test "a pair that needs an input releases what came before, and then waits" {
