@@ -8,6 +8,8 @@ pub module
 
 must only panic explicitly
 
+import cost
+
 import ./machine/core { Core }
 import ./machine/instructions
 
@@ -161,19 +163,17 @@ pub fn Pair.run(edit self, cycles: Size) -> Report {
   claim @inputs_consumed() >= (old self).inputs_consumed()
   claim has_consumed(old @inputs, @inputs, @inputs_consumed() - (old self).inputs_consumed())
 
+  // Memory is never copied, which would take over 8,000 steps.
+  claim cost.steps() <= 10 + cycles * cycle_cost((old self).backlog() + cycles)
+
   var report = Report {}
   for done in 0..cycles {
     invariant @cycle == old @cycle + done
+    invariant @backlog() <= (old self).backlog() + done
+    invariant cost.steps() <= 5 + done * cycle_cost((old self).backlog() + cycles)
 
     if @status != :running { break }
-    @cycle += 1
-    @step_lead()
-    if @head_start > 0 {
-      @head_start -= 1
-    } else {
-      effect = @step_trail()
-      @compare(effect, edit report)
-    }
+    @tick(edit report)
   }
 
   report
@@ -199,7 +199,23 @@ pub fn Pair.inputs_consumed(self) -> Size { @checkpoint.inputs_read }
 // Returns how many instructions both cores agree that they have run.
 pub fn Pair.instructions_done(self) -> Size { @checkpoint.instructions_done }
 
+// Runs one cycle.
+inline fn Pair.tick(edit self, edit report: Report) {
+  claim cost.steps() < cycle_cost((old self).backlog())
+  claim @backlog() <= (old self).backlog() + 1
+
+  @cycle += 1
+  @step_lead()
+  if @head_start > 0 {
+    @head_start -= 1
+  } else {
+    effect = @step_trail()
+    @compare(effect, edit report)
+  }
+}
+
 fn Pair.step_lead(edit self) {
+  claim @queue.size <= old @queue.size + 1
   claim identical(self, Pair { ..old self, lead: @lead, queue: @queue, until_check: @until_check })
 
   // The queue gets nothing but what the lead has just done, and misses none of its writes.
@@ -334,6 +350,8 @@ fn Flip.is_compared_by(self, cycle: Size, lag: Cycles) -> Bool {
 
 // Moves the checkpoint up to the trailing core, and releases the effect that both cores had there.
 fn Pair.commit(edit self, effect: Effect, edit report: Report) {
+  claim cost.steps() <= 20 + 5 * (old self).backlog()
+
   if @trail.instructions_done > @checkpoint.instructions_done { @retries_without_progress = 0 }
   for _ in @checkpoint.inputs_read..@trail.inputs_read { @inputs.pop_front() }
   @checkpoint = @trail
@@ -375,3 +393,8 @@ spec fn has_consumed(before: Deque<u16>, after: Deque<u16>, count: Int) -> Bool 
     and after.size == before.size - count
     and every at in 0..after.size { after[at] == before[at + count] }
 }
+
+// The queued writes, unread inputs and unchecked flips, which are all that a cycle may go through.
+spec fn Pair.backlog(self) -> Int { @queue.size + @inputs.size + @unchecked_flips.size }
+
+spec fn cycle_cost(backlog: Int) -> Int { 100 + 10 * backlog }
