@@ -8,6 +8,8 @@ pub module
 
 must only panic explicitly
 
+part history
+
 import cost
 
 import ./machine/core { Core }
@@ -96,16 +98,23 @@ pub type Pair {
   until_check: Int,
   // Oldest first. They only time a disagreement, and play no part in finding one.
   unchecked_flips: List<Flip> = [],
+  // One for each step that the trailing core has taken.
+  comparisons: ProofOnly<List<Comparison>> = proof_only([]),
 }
   claim @retries_without_progress <= @settings.max_retries
   claim @checkpoint.instructions_done <= @trail.instructions_done
   claim 0 <= @trail.inputs_read - @checkpoint.inputs_read <= @inputs.size
+  claim every pub method {
+    if (old self).memory_is_agreed() { @memory_is_agreed() }
+  }
 
 // Returns the byte program for these instructions.
 pub fn encode(program: [Instruction]) -> List<u8> { instructions.encode(program) }
 
 // Returns a pair that's ready to run this byte program, with 0 in every register and address.
 pub fn Pair.new(program: [u8], settings: Settings = Settings {}) -> Pair fails InvalidProgram {
+  claim if succeeds { result.memory_is_agreed() }
+
   powered_on(instructions.decode(program), settings)
 }
 
@@ -156,6 +165,9 @@ pub fn Pair.run(edit self, cycles: Size) -> Report {
     last Pair.step_trail returned produced and effect == produced
   }
 
+  // The report has each output that both cores produced in this call, once, and no other.
+  claim agreed_outputs(@comparisons) == agreed_outputs(old @comparisons) + result.outputs
+
   // The checkpoint never goes back, and each output takes it past another instruction.
   claim @instructions_done() >= (old self).instructions_done() + result.outputs.size
 
@@ -169,6 +181,8 @@ pub fn Pair.run(edit self, cycles: Size) -> Report {
   var report = Report {}
   for done in 0..cycles {
     invariant @cycle == old @cycle + done
+    invariant if (old self).memory_is_agreed() { @memory_is_agreed() }
+    invariant agreed_outputs(@comparisons) == agreed_outputs(old @comparisons) + report.outputs
     invariant @backlog() <= (old self).backlog() + done
     invariant cost.steps() <= 5 + done * cycle_cost((old self).backlog() + cycles)
 
@@ -201,6 +215,7 @@ pub fn Pair.instructions_done(self) -> Size { @checkpoint.instructions_done }
 
 // Runs one cycle.
 inline fn Pair.tick(edit self, edit report: Report) {
+  claim if (old self).memory_is_agreed() { @memory_is_agreed() }
   claim cost.steps() < cycle_cost((old self).backlog())
   claim @backlog() <= (old self).backlog() + 1
 
@@ -280,6 +295,10 @@ fn Pair.compare(edit self, effect: Effect, edit report: Report) {
   spec agree = (old self).due() is some(due) and due.effect == effect and due.state == old @trail
   spec disagree = not agree and ((old self).due() is not none or effect != :nothing)
 
+  claim @comparisons
+    == old @comparisons
+      + [Comparison { cycle: @cycle, due: (old self).due(), effect, state: old @trail }]
+
   // A write is released exactly when both cores produced it, and nothing else is.
   claim every address: u16 {
     @read(address)
@@ -316,6 +335,9 @@ fn Pair.compare(edit self, effect: Effect, edit report: Report) {
   } else {
     @retries_without_progress == old @retries_without_progress
   }
+
+  @comparisons =
+    proof_only(@comparisons + [Comparison { cycle: @cycle, due: @due(), effect, state: @trail }],)
 
   proposal = @due() else {
     if effect != :nothing { report.disagreements.push(@disagree(:nothing, effect)) }
