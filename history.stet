@@ -2,11 +2,23 @@
 
 part of lockstep
 
-// Where one cycle left the trailing core, beside what the lead had queued for that point.
-spec data Comparison { cycle: Size, due: Proposal?, effect: Effect, state: Core }
+// One step of the trailing core, beside what the lead had queued for that point.
+spec data Comparison {
+  cycle: Size,
+  due: Proposal?,
+  effect: Effect,
+  state: Core,
+  // The last state that the cores had agreed on before it.
+  checkpoint: Core,
+}
 
 spec fn Comparison.agrees(self) -> Bool {
   @due is some(due) and due.effect == @effect and due.state == @state
+}
+
+// If neither core has anything to compare, they neither agree nor disagree.
+spec fn Comparison.disagrees(self) -> Bool {
+  not @agrees() and (@due is not none or @effect != :nothing)
 }
 
 // The stores and outputs that both cores produced identically, in order.
@@ -38,9 +50,69 @@ spec fn agreed_outputs(comparisons: [Comparison]) -> [Output] {
   }
 }
 
+// How many times the cores have disagreed since they last agreed on a further instruction.
+spec fn disagreements_in_a_row(comparisons: [Comparison]) -> Int {
+  last = comparisons.last() else return 0
+  if last.agrees() and last.state.instructions_done > last.checkpoint.instructions_done { return 0 }
+  earlier = disagreements_in_a_row(comparisons[..comparisons.size - 1])
+  if last.disagrees() { earlier + 1 } else { earlier }
+}
+
+// A Disagreement, apart from its delay.
+spec data Finding { cycle: Size, lead: Effect, trail: Effect, is_safe_stop: Bool }
+
+spec fn Disagreement.finding(self) -> Finding {
+  Finding { cycle: @cycle, lead: @lead, trail: @trail, is_safe_stop: @response == :safe_stop }
+}
+
+// Each time that the cores disagreed, in order.
+spec fn findings(comparisons: [Comparison], max_retries: Int) -> [Finding] {
+  last = comparisons.last() else return []
+  earlier = findings(comparisons[..comparisons.size - 1], max_retries)
+  if not last.disagrees() { return earlier }
+
+  lead = last.due?.effect else :nothing
+  is_safe_stop = disagreements_in_a_row(comparisons) > max_retries
+  earlier + [Finding { cycle: last.cycle, lead, trail: last.effect, is_safe_stop }]
+}
+
+// Whether these are just the disagreements that the pair has had since it was `earlier`.
+spec fn Pair.has_reported(self, earlier: Pair, disagreements: [Disagreement]) -> Bool {
+  findings(@comparisons, @settings.max_retries)
+    == findings(earlier.comparisons, @settings.max_retries)
+      + disagreements.map(found => found.finding())
+}
+
+// The pair is in a safe stop exactly when it has had more disagreements in a row than retries.
+spec fn Pair.retries_are_counted(self) -> Bool {
+  in_a_row = disagreements_in_a_row(@comparisons)
+  (@status == :safe_stop) == (in_a_row > @settings.max_retries)
+    and @retries_without_progress == min(in_a_row, @settings.max_retries)
+}
+
 // Memory holds the stores that both cores agreed on, and nothing else.
 spec fn Pair.memory_is_agreed(self) -> Bool {
   every address: u16 {
     @read(address) == word_after(agreed_writes(@comparisons), address)
   }
+}
+
+// What's true of every pair between calls. `new` makes it so, and each public method keeps it so.
+spec fn Pair.is_valid(self) -> Bool { @memory_is_agreed() and @retries_are_counted() }
+
+// Whether it's at the start of its program, with nothing left from an earlier run.
+spec fn Pair.is_new(self) -> Bool {
+  @status == :running
+    and @cycle == 0
+    and @retries_without_progress == 0
+    and @inputs.is_empty()
+    and @queue.is_empty()
+    and @unchecked_flips.is_empty()
+    and @comparisons.is_empty()
+    and @instructions_done() == 0
+    and @inputs_consumed() == 0
+    and (every address: u16 { @read(address) == 0 })
+    and every register: Register {
+      @register(:lead, register) == 0 and @register(:trail, register) == 0
+    }
 }

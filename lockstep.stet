@@ -104,8 +104,9 @@ pub type Pair {
   claim @retries_without_progress <= @settings.max_retries
   claim @checkpoint.instructions_done <= @trail.instructions_done
   claim 0 <= @trail.inputs_read - @checkpoint.inputs_read <= @inputs.size
+  claim every pub method { @program == old @program and @settings == old @settings }
   claim every pub method {
-    if (old self).memory_is_agreed() { @memory_is_agreed() }
+    if (old self).is_valid() { @is_valid() }
   }
 
 // Returns the byte program for these instructions.
@@ -113,14 +114,16 @@ pub fn encode(program: [Instruction]) -> List<u8> { instructions.encode(program)
 
 // Returns a pair that's ready to run this byte program, with 0 in every register and address.
 pub fn Pair.new(program: [u8], settings: Settings = Settings {}) -> Pair fails InvalidProgram {
-  claim if succeeds { result.memory_is_agreed() }
+  claim if succeeds {
+    result.is_new() and result.is_valid() and result.settings == settings
+  }
 
   powered_on(instructions.decode(program), settings)
 }
 
 // Starts the program over, as in a new pair. Memory is zeroed, and unread inputs are dropped.
 pub fn Pair.reset(edit self) {
-  claim @status == :running and @retries_without_progress == 0
+  claim @is_new()
 
   self = powered_on(@program, @settings)
 }
@@ -168,6 +171,9 @@ pub fn Pair.run(edit self, cycles: Size) -> Report {
   // The report has each output that both cores produced in this call, once, and no other.
   claim agreed_outputs(@comparisons) == agreed_outputs(old @comparisons) + result.outputs
 
+  // It has each disagreement too, and says which one was a safe stop.
+  claim if (old self).is_valid() { @has_reported(old self, result.disagreements) }
+
   // The checkpoint never goes back, and each output takes it past another instruction.
   claim @instructions_done() >= (old self).instructions_done() + result.outputs.size
 
@@ -181,8 +187,9 @@ pub fn Pair.run(edit self, cycles: Size) -> Report {
   var report = Report {}
   for done in 0..cycles {
     invariant @cycle == old @cycle + done
-    invariant if (old self).memory_is_agreed() { @memory_is_agreed() }
+    invariant if (old self).is_valid() { @is_valid() }
     invariant agreed_outputs(@comparisons) == agreed_outputs(old @comparisons) + report.outputs
+    invariant if (old self).is_valid() { @has_reported(old self, report.disagreements) }
     invariant @backlog() <= (old self).backlog() + done
     invariant cost.steps() <= 5 + done * cycle_cost((old self).backlog() + cycles)
 
@@ -215,7 +222,7 @@ pub fn Pair.instructions_done(self) -> Size { @checkpoint.instructions_done }
 
 // Runs one cycle.
 inline fn Pair.tick(edit self, edit report: Report) {
-  claim if (old self).memory_is_agreed() { @memory_is_agreed() }
+  claim if (old self).is_valid() and old @status == :running { @is_valid() }
   claim cost.steps() < cycle_cost((old self).backlog())
   claim @backlog() <= (old self).backlog() + 1
 
@@ -296,8 +303,15 @@ fn Pair.compare(edit self, effect: Effect, edit report: Report) {
   spec disagree = not agree and ((old self).due() is not none or effect != :nothing)
 
   claim @comparisons
-    == old @comparisons
-      + [Comparison { cycle: @cycle, due: (old self).due(), effect, state: old @trail }]
+    == old @comparisons + [
+      Comparison {
+        cycle: @cycle,
+        due: (old self).due(),
+        effect,
+        state: old @trail,
+        checkpoint: old @checkpoint,
+      },
+    ]
 
   // A write is released exactly when both cores produced it, and nothing else is.
   claim every address: u16 {
@@ -336,8 +350,10 @@ fn Pair.compare(edit self, effect: Effect, edit report: Report) {
     @retries_without_progress == old @retries_without_progress
   }
 
-  @comparisons =
-    proof_only(@comparisons + [Comparison { cycle: @cycle, due: @due(), effect, state: @trail }],)
+  @comparisons = proof_only(
+    @comparisons
+      + [Comparison { cycle: @cycle, due: @due(), effect, state: @trail, checkpoint: @checkpoint }],
+  )
 
   proposal = @due() else {
     if effect != :nothing { report.disagreements.push(@disagree(:nothing, effect)) }
