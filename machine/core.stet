@@ -3,6 +3,7 @@
 must only panic explicitly
 
 import ./instructions { Bit, Instruction, Register }
+import ./meaning { State, Step }
 
 // What a core asks of the world outside it in one cycle.
 pub type Effect =
@@ -23,11 +24,20 @@ pub type Core {
 
 pub fn Core.new() -> Core { Core {} }
 
+pub spec fn Core.state(self) -> State {
+  State { registers: @registers, inputs_read: @inputs_read, instructions_done: @instructions_done }
+}
+
 pub fn Core.get(self, register: Register) -> u16 { @registers[Int(register)] }
 
 fn Core.set(edit self, register: Register, value: u16) { @registers[Int(register)] = value }
 
 pub fn Core.flip(edit self, register: Register, bit: Bit) {
+  claim @inputs_read == old @inputs_read and @instructions_done == old @instructions_done
+  claim every other: Register {
+    (@get(other) ^ (old self).get(other)) == if other == register { 1 << bit } else { 0 }
+  }
+
   @set(register, @get(register) ^ (u16(1) << bit))
 }
 
@@ -41,6 +51,11 @@ pub inline fn Core.step(
   load: fn(u16) -> u16,
   input: fn(Size) -> u16?,
 ) -> Effect {
+  spec before = (old self).state()
+
+  claim Step { state: @state(), effect: result }
+    == before.step(program, load(before.load_address(program)), input(old @inputs_read))
+
   position = @get(:pc)
   instruction = program.get(position) else return :trap
   @set(:pc, position +% 1)

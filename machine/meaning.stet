@@ -1,0 +1,79 @@
+// What each instruction does, written out from the README for claims to use. None of this is built,
+// and it shares no code with the core that's checked against it.
+
+import ./core { Effect }
+import ./instructions { Instruction, Register }
+
+// A core, with counts that can't overflow.
+pub spec data State {
+  registers: [u16; 8] = [0; 8],
+  inputs_read: Int = 0,
+  instructions_done: Int = 0,
+}
+
+// Where one cycle leaves a core, and what the core asks for.
+pub spec data Step { state: State, effect: Effect = :nothing }
+
+// One cycle. `loaded` is the word at `load_address`, and `input` is the next input, if any.
+pub spec fn State.step(self, program: [Instruction], loaded: u16, input: u16?) -> Step {
+  opaque
+
+  instruction = program.get(@get(:pc)) else return Step { state: self, effect: :trap }
+  next = @advanced()
+  match instruction {
+    :halt => Step { state: self, effect: :halt }
+    :set(a, number) => next.computing(a, number)
+    :move(a, b) => next.computing(a, next.get(b))
+    :add(a, b) => next.computing(a, next.get(a) + next.get(b))
+    :add_number(a, number) => next.computing(a, next.get(a) + number)
+    :subtract(a, b) => next.computing(a, next.get(a) - next.get(b))
+    :multiply(a, b) => next.computing(a, next.get(a) * next.get(b))
+    :bit_and(a, b) => next.computing(a, next.get(a) & next.get(b))
+    :bit_or(a, b) => next.computing(a, next.get(a) | next.get(b))
+    :bit_xor(a, b) => next.computing(a, next.get(a) ^ next.get(b))
+    :shift_left(a, count) => next.computing(a, next.get(a) << count)
+    :shift_right(a, count) => next.computing(a, next.get(a) >> count)
+    :load(a, _, _) => next.computing(a, loaded)
+    :store(a, b, offset) => Step {
+      state: next,
+      effect: :store(word(next.get(b) + offset), next.get(a)),
+    }
+    :input(a) => {
+      value = input else return Step { state: self, effect: :wait }
+      State { ..next, inputs_read: @inputs_read + 1 }.computing(a, value)
+    }
+    :output(a, device) => Step { state: next, effect: :output(device, next.get(a)) }
+    :jump(target) => next.computing(:pc, target)
+    :call(a, target) => next.computing(a, next.get(:pc)).state.computing(:pc, target)
+    :jump_if_equal(a, b, target) => next.jumping_if(next.get(a) == next.get(b), target)
+    :jump_if_not_equal(a, b, target) => next.jumping_if(next.get(a) != next.get(b), target)
+    :jump_if_less(a, b, target) => next.jumping_if(next.get(a) < next.get(b), target)
+  }
+}
+
+// The address that the next instruction reads, if it's a load.
+pub spec fn State.load_address(self, program: [Instruction]) -> u16 {
+  opaque
+
+  :load(_, b, offset) = (program.get(@get(:pc)) else :halt) else return 0
+  word(@advanced().get(b) + offset)
+}
+
+spec fn State.get(self, register: Register) -> u16 { @registers[Int(register)] }
+
+// An instruction sees the program counter already moved on.
+spec fn State.advanced(self) -> State {
+  State { ..@computing(:pc, @get(:pc) + 1).state, instructions_done: @instructions_done + 1 }
+}
+
+spec fn State.computing(self, register: Register, value: Int) -> Step {
+  var registers = @registers
+  registers[Int(register)] = word(value)
+  Step { state: State { ..self, registers } }
+}
+
+spec fn State.jumping_if(self, is_taken: Bool, target: u16) -> Step {
+  if is_taken { @computing(:pc, target) } else { Step { state: self } }
+}
+
+spec fn word(value: Int) -> u16 { u16((value % 65_536 + 65_536) % 65_536) }
