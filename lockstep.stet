@@ -110,12 +110,23 @@ pub type Pair {
   }
 
 // Returns the byte program for these instructions.
-pub fn encode(program: [Instruction]) -> List<u8> { instructions.encode(program) }
+pub fn encode(program: [Instruction]) -> List<u8> {
+  claim instructions.spells(result, program)
+
+  instructions.encode(program)
+}
 
 // Returns a pair that's ready to run this byte program, with 0 in every register and address.
 pub fn Pair.new(program: [u8], settings: Settings = Settings {}) -> Pair fails InvalidProgram {
   claim if succeeds {
     result.is_new() and result.is_valid() and result.settings == settings
+  }
+
+  claim if succeeds { instructions.spells(program, result.program) }
+  claim every source: List<Instruction> {
+    if instructions.spells(program, source) and source.size <= 65_536 {
+      succeeds and result.program == source
+    }
   }
 
   powered_on(instructions.decode(program), settings)

@@ -56,24 +56,54 @@ InvalidProgram is Shown {
 
 // Returns the byte program for these instructions.
 pub fn encode(instructions: [Instruction]) -> List<u8> {
+  claim spells(result, instructions)
+
   var bytes = List<u8>()
-  for instruction in instructions { bytes.extend(instruction.bytes()) }
+  for done, instruction in instructions {
+    invariant spells(bytes, instructions[..done])
+
+    proof reads_back(instruction)
+    bytes.extend(instruction.bytes())
+  }
+
   bytes
 }
 
 // Returns the instructions of a byte program.
 pub fn decode(bytes: [u8]) -> List<Instruction> fails InvalidProgram {
+  claim if succeeds { spells(bytes, result) and result.size <= 65_536 }
+  claim every program: List<Instruction> {
+    if spells(bytes, program) and program.size <= 65_536 { succeeds and result == program }
+  }
+
   if bytes.size > max_instructions * instruction_size { fail :too_long }
   if bytes.size % instruction_size != 0 { fail :cut_off }
 
   var instructions = List<Instruction>()
   for position in 0..bytes.size / instruction_size {
+    invariant instructions.size == position
+    invariant every earlier in 0..position {
+      instruction_at(bytes, earlier) == instructions[earlier]
+    }
+
     at = position * instruction_size
     instruction = from_bytes([bytes[at], bytes[at + 1], bytes[at + 2], bytes[at + 3]])
     instructions.push(instruction else fail :unknown_instruction(position))
   }
 
   instructions
+}
+
+// Whether these bytes are that program, and nothing more.
+pub spec fn spells(bytes: [u8], program: [Instruction]) -> Bool {
+  bytes.size == 4 * program.size
+    and every position in 0..program.size { instruction_at(bytes, position) == program[position] }
+}
+
+spec fn instruction_at(bytes: [u8], position: Int) -> Instruction? {
+  at = 4 * position
+  if at < 0 or at + 4 > bytes.size { return none }
+  from_bytes([bytes[at], bytes[at + 1], bytes[at + 2], bytes[at + 3]])
 }
 
 fn Instruction.bytes(self) -> [u8; instruction_size] {
