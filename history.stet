@@ -25,18 +25,7 @@ spec fn Comparison.disagrees(self) -> Bool {
 spec fn agreed_writes(comparisons: [Comparison]) -> [Effect] {
   last = comparisons.last() else return []
   earlier = agreed_writes(comparisons[..comparisons.size - 1])
-  if last.agrees() and last.effect is :store(_, _) | :output(_, _) {
-    earlier + [last.effect]
-  } else {
-    earlier
-  }
-}
-
-// What an address holds after these writes.
-spec fn word_after(writes: [Effect], address: u16) -> u16 {
-  last = writes.last() else return 0
-  if last is :store(written, value) and written == address { return value }
-  word_after(writes[..writes.size - 1], address)
+  if last.agrees() { with_write(earlier, last.effect) } else { earlier }
 }
 
 // The outputs that both cores produced identically, in order.
@@ -97,8 +86,23 @@ spec fn Pair.memory_is_agreed(self) -> Bool {
   }
 }
 
+// The inputs that are kept are the ones that were fed, from the checkpoint on.
+spec fn Pair.inputs_are_recorded(self) -> Bool {
+  @fed.size == @checkpoint.inputs_read + @inputs.size
+    and every at in 0..@inputs.size { @inputs[at] == @fed[@checkpoint.inputs_read + at] }
+}
+
 // What's true of every pair between calls. `new` makes it so, and each public method keeps it so.
-spec fn Pair.is_valid(self) -> Bool { @memory_is_agreed() and @retries_are_counted() }
+spec fn Pair.is_valid(self) -> Bool {
+  @keeps_records()
+    and @queue.size <= @settings.lag
+    and (@status == :safe_stop or (@is_paced(0) and @lead_is_sound(@cycle)))
+}
+
+// The part of that which holds within a cycle too, and after a safe stop.
+spec fn Pair.keeps_records(self) -> Bool {
+  @memory_is_agreed() and @retries_are_counted() and @inputs_are_recorded()
+}
 
 // Whether it's at the start of its program, with nothing left from an earlier run.
 spec fn Pair.is_new(self) -> Bool {
@@ -109,6 +113,7 @@ spec fn Pair.is_new(self) -> Bool {
     and @queue.is_empty()
     and @unchecked_flips.is_empty()
     and @comparisons.is_empty()
+    and @fed.is_empty()
     and @instructions_done() == 0
     and @inputs_consumed() == 0
     and (every address: u16 { @read(address) == 0 })

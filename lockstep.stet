@@ -8,12 +8,13 @@ pub module
 
 must only panic explicitly
 
-part history
+part history, in_flight, proofs/lemmas
 
 import cost
 
 import ./machine/core { Core }
 import ./machine/instructions
+import ./machine/meaning { Machine, Step, with_write, word_after }
 
 pub type Bit = instructions.Bit
 pub type Effect = core.Effect
@@ -100,6 +101,9 @@ pub type Pair {
   unchecked_flips: List<Flip> = [],
   // One for each step that the trailing core has taken.
   comparisons: ProofOnly<List<Comparison>> = proof_only([]),
+  // The lead's steps that the trailing core has yet to repeat, whether or not they were queued.
+  in_flight: ProofOnly<List<LeadStep>> = proof_only([]),
+  fed: ProofOnly<List<u16>> = proof_only([]),
 }
   claim @retries_without_progress <= @settings.max_retries
   claim @checkpoint.instructions_done <= @trail.instructions_done
@@ -152,6 +156,7 @@ pub fn Pair.feed(edit self, values: [u16]) fails Stopped {
 
   if @has_stopped() { fail Stopped { status: @status } }
 
+  @fed = proof_only(@fed + values)
   for value in values { @inputs.push_back(value) }
   if not values.is_empty() { @status = :running }
 }
@@ -249,7 +254,18 @@ inline fn Pair.tick(edit self, edit report: Report) {
 
 fn Pair.step_lead(edit self) {
   claim @queue.size <= old @queue.size + 1
-  claim identical(self, Pair { ..old self, lead: @lead, queue: @queue, until_check: @until_check })
+  claim identical(self, Pair {
+    ..old self,
+    lead: @lead,
+    queue: @queue,
+    until_check: @until_check,
+    in_flight: @in_flight,
+  })
+
+  claim @in_flight.size == old @in_flight.size + 1
+  claim if (old self).keeps_records() and (old self).lead_is_sound(@cycle - 1) {
+    @lead_is_sound(@cycle)
+  }
 
   // The queue gets nothing but what the lead has just done, and misses none of its writes.
   claim every at in 0..(old @queue.size) { @queue.get(at) == (old @queue).get(at) }
@@ -262,6 +278,7 @@ fn Pair.step_lead(edit self) {
     }
   }
 
+  spec before = @lead_machine()
   effect = @lead.step(
     @program,
     address => (queued_value(@queue, address) else @memory.value[address]),
@@ -269,7 +286,10 @@ fn Pair.step_lead(edit self) {
   )
 
   @until_check -= 1
-  if effect != :nothing or @until_check == 0 {
+  is_queued = effect != :nothing or @until_check == 0
+  @in_flight =
+    proof_only(@in_flight + [LeadStep { cycle: @cycle, before, effect, state: @lead, is_queued }])
+  if is_queued {
     @queue.push_back(Proposal { cycle: @cycle, effect, state: @lead })
     @until_check = @settings.check_interval
   }
@@ -277,7 +297,11 @@ fn Pair.step_lead(edit self) {
 
 // The lead has to see its own stores, though they haven't reached memory yet.
 fn queued_value(queue: Deque<Proposal>, address: u16) -> u16? {
+  claim result == newest_store(queue.items(), address)
+
   for at in reverse 0..queue.size {
+    invariant newest_store(queue.items()[..at], address) == newest_store(queue.items(), address)
+
     if queue[at].effect is :store(written, value) and written == address { return value }
   }
 
@@ -290,6 +314,9 @@ fn Pair.due(self) -> read Proposal? {
     @queue.first() == due and due.cycle + @settings.lag == @cycle
   }
 
+  claim if @is_mid_cycle() { result == @in_flight[0].proposal() }
+
+  proof if @is_mid_cycle() { oldest_step_comes_first(@in_flight, @cycle) }
   oldest = try @queue.first()
   if @cycle - oldest.cycle == @settings.lag { oldest } else { none }
 }
@@ -323,6 +350,8 @@ fn Pair.compare(edit self, effect: Effect, edit report: Report) {
         checkpoint: old @checkpoint,
       },
     ]
+
+  claim if (old self).is_mid_cycle() { @is_valid() }
 
   // A write is released exactly when both cores produced it, and nothing else is.
   claim every address: u16 {
@@ -361,10 +390,19 @@ fn Pair.compare(edit self, effect: Effect, edit report: Report) {
     @retries_without_progress == old @retries_without_progress
   }
 
+  proof if @is_mid_cycle() {
+    oldest_step_comes_first(@in_flight, @cycle)
+    if @queue.size > 0 {
+      release_is_unseen(@queue.items(), agreed_writes(@comparisons), @lead_machine().writes)
+    }
+  }
+
   @comparisons = proof_only(
     @comparisons
       + [Comparison { cycle: @cycle, due: @due(), effect, state: @trail, checkpoint: @checkpoint }],
   )
+
+  @in_flight = proof_only(@in_flight[min(1, @in_flight.size)..])
 
   proposal = @due() else {
     if effect != :nothing { report.disagreements.push(@disagree(:nothing, effect)) }
@@ -399,6 +437,17 @@ fn Flip.is_compared_by(self, cycle: Size, lag: Cycles) -> Bool {
 
 // Moves the checkpoint up to the trailing core, and releases the effect that both cores had there.
 fn Pair.commit(edit self, effect: Effect, edit report: Report) {
+  claim identical(self, Pair {
+    ..old self,
+    status: @status,
+    retries_without_progress: @retries_without_progress,
+    memory: @memory,
+    inputs: @inputs,
+    checkpoint: @trail,
+    unchecked_flips: @unchecked_flips,
+  })
+
+  claim has_consumed(old @inputs, @inputs, @trail.inputs_read - old @checkpoint.inputs_read)
   claim cost.steps() <= 20 + 5 * (old self).backlog()
 
   if @trail.instructions_done > @checkpoint.instructions_done { @retries_without_progress = 0 }
@@ -422,6 +471,7 @@ fn Pair.recover(edit self) -> Response {
   claim never allocates
 
   @queue.clear()
+  @in_flight = proof_only([])
   @unchecked_flips.clear()
   if @retries_without_progress >= @settings.max_retries {
     @status = :safe_stop

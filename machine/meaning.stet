@@ -18,6 +18,17 @@ pub spec data Step { state: State, effect: Effect = :nothing }
 pub spec fn State.step(self, program: [Instruction], loaded: u16, input: u16?) -> Step {
   opaque
 
+  // A core either stays as it is, or runs one instruction, which may read one input.
+  claim if result.effect is :wait | :halt | :trap {
+    result.state == self
+  } else {
+    result.state.instructions_done == @instructions_done + 1
+  }
+
+  claim result.state.inputs_read == @inputs_read
+    or (result.state.inputs_read == @inputs_read + 1 and input is not none)
+  claim if result.effect == :wait { input is none }
+
   instruction = program.get(@get(:pc)) else return Step { state: self, effect: :trap }
   next = @advanced()
   match instruction {
@@ -57,6 +68,29 @@ pub spec fn State.load_address(self, program: [Instruction]) -> u16 {
 
   :load(_, b, offset) = (program.get(@get(:pc)) else :halt) else return 0
   word(@advanced().get(b) + offset)
+}
+
+// A core that's on its own, with every store and output that it has made.
+pub spec data Machine { state: State = State {}, writes: List<Effect> = [] }
+
+pub spec fn Machine.step(self, program: [Instruction], input: u16?) -> Step {
+  @state.step(program, word_after(@writes, @state.load_address(program)), input)
+}
+
+pub spec fn Machine.after(self, step: Step) -> Machine {
+  Machine { state: step.state, writes: with_write(@writes, step.effect) }
+}
+
+// Adds the effect if it's a store or an output.
+pub spec fn with_write(writes: [Effect], effect: Effect) -> [Effect] {
+  if effect is :store(_, _) | :output(_, _) { writes + [effect] } else { writes }
+}
+
+// What an address holds after these writes.
+pub spec fn word_after(writes: [Effect], address: u16) -> u16 {
+  last = writes.last() else return 0
+  if last is :store(written, value) and written == address { return value }
+  word_after(writes[..writes.size - 1], address)
 }
 
 spec fn State.get(self, register: Register) -> u16 { @registers[Int(register)] }

@@ -1,0 +1,94 @@
+// How the lead, the queue and the trailing core are related. None of this is built.
+//
+// A step of the lead is "in flight" until the trailing core has repeated it, or a retry drops it.
+
+part of lockstep
+
+spec data LeadStep { cycle: Size, before: Machine, effect: Effect, state: Core, is_queued: Bool }
+
+spec fn LeadStep.step(self) -> Step { Step { state: @state.state(), effect: @effect } }
+
+spec fn LeadStep.after(self) -> Machine { @before.after(@step()) }
+
+spec fn LeadStep.proposal(self) -> Proposal? {
+  if @is_queued { Proposal { cycle: @cycle, effect: @effect, state: @state } } else { none }
+}
+
+// The input that the trailing core gets when it repeats this step, after reading `count` others.
+spec fn LeadStep.input(self, fed: [u16], count: Int) -> u16? {
+  if @effect == :wait { none } else { fed.get(count) }
+}
+
+// Whether the lead did what a core on its own would have, and queued any effect that it had.
+spec fn LeadStep.is_sound(self, program: [Instruction], fed: [u16]) -> Bool {
+  @step() == @before.step(program, @input(fed, @before.state.inputs_read))
+    and (@is_queued or @effect == :nothing)
+}
+
+spec fn proposals(steps: [LeadStep]) -> [Proposal] { steps.filter_map(step => step.proposal()) }
+
+// The lead, with its queued writes as well.
+spec fn Pair.lead_machine(self) -> Machine {
+  writes = @in_flight.last()?.after().writes else agreed_writes(@comparisons)
+  Machine { state: @lead.state(), writes }
+}
+
+// The lead as it was when it began one of the steps in flight, or as it is now if that's yet to
+// come.
+spec fn Pair.lead_before(self, at: Int) -> Machine {
+  if 0 <= at < @in_flight.size { @in_flight[at].before } else { @lead_machine() }
+}
+
+// The lead is `lag` steps ahead once it has had its head start, and `extra` more within a cycle.
+spec fn Pair.is_paced(self, extra: Int) -> Bool {
+  @head_start >= 0 and @in_flight.size + @head_start == @settings.lag + extra
+}
+
+// Whether the lead has had its step in this cycle, and the oldest one in flight is next to be
+// compared.
+spec fn Pair.is_mid_cycle(self) -> Bool {
+  @status == :running
+    and @head_start == 0
+    and @keeps_records()
+    and @is_paced(1)
+    and @lead_is_sound(@cycle)
+}
+
+// The steps in flight are the lead's, up to cycle `now`, and the queue has just their proposals.
+spec fn Pair.lead_is_sound(self, now: Int) -> Bool {
+  are_consecutive(@in_flight, now)
+    and are_sound(@in_flight, @program, @fed)
+    and @queue.items() == proposals(@in_flight)
+    and @lead_before(0).writes == agreed_writes(@comparisons)
+    and writes_carry_over(@in_flight)
+    and shows(@queue.items(), agreed_writes(@comparisons), @lead_machine().writes)
+    and @checkpoint.inputs_read <= @lead.inputs_read
+    and every step in @in_flight { step.state.inputs_read <= @lead.inputs_read }
+}
+
+spec fn are_consecutive(steps: [LeadStep], now: Int) -> Bool {
+  every at in 0..steps.size { steps[at].cycle == now - steps.size + 1 + at }
+}
+
+spec fn are_sound(steps: [LeadStep], program: [Instruction], fed: [u16]) -> Bool {
+  every step in steps { step.is_sound(program, fed) }
+}
+
+spec fn writes_carry_over(steps: [LeadStep]) -> Bool {
+  every at in 1..steps.size { steps[at].before.writes == steps[at - 1].after().writes }
+}
+
+// Whether looking in the queue, and then in memory, gives what all of the lead's writes left.
+spec fn shows(queue: [Proposal], released: [Effect], writes: [Effect]) -> Bool {
+  opaque
+
+  every address: u16 {
+    (newest_store(queue, address) else word_after(released, address)) == word_after(writes, address)
+  }
+}
+
+spec fn newest_store(queue: [Proposal], address: u16) -> u16? {
+  last = queue.last() else return none
+  if last.effect is :store(written, value) and written == address { return value }
+  newest_store(queue[..queue.size - 1], address)
+}

@@ -1,0 +1,34 @@
+// Facts that the pair's proofs use.
+
+part of lockstep
+
+// The oldest step in flight has the queue's first proposal, unless it has none at all.
+proof fn oldest_step_comes_first(steps: [LeadStep], now: Int) {
+  require steps.size > 0, are_consecutive(steps, now)
+  claim if steps[0].proposal() is some(oldest) {
+    proposals(steps) == [oldest] + proposals(steps[1..])
+  } else {
+    proposals(steps) == proposals(steps[1..])
+  }
+
+  claim every proposal in proposals(steps[1..]) { proposal.cycle > steps[0].cycle }
+}
+
+// Moving the oldest write from the queue to memory changes nothing that the lead sees.
+proof fn release_is_unseen(queue: [Proposal], released: [Effect], writes: [Effect]) {
+  require queue.size > 0, shows(queue, released, writes)
+  claim shows(queue[1..], with_write(released, queue[0].effect), writes)
+
+  prove every address: u16 {
+    newest_store(queue, address)
+      == (newest_store(queue[1..], address) else newest_store(queue[..1], address))
+  } by {
+    oldest_store_comes_last(queue, address)
+  }
+}
+
+proof fn oldest_store_comes_last(queue: [Proposal], address: u16) {
+  require queue.size > 0
+  claim newest_store(queue, address)
+    == (newest_store(queue[1..], address) else newest_store(queue[..1], address))
+}
