@@ -96,7 +96,8 @@ spec fn Pair.inputs_are_recorded(self) -> Bool {
 spec fn Pair.is_valid(self) -> Bool {
   @keeps_records()
     and @queue.size <= @settings.lag
-    and (@status == :safe_stop or (@is_paced(0) and @lead_is_sound(@cycle)))
+    and (@status == :safe_stop
+      or (@is_paced(0) and @lead_is_sound(@cycle) and @trail_follows(@cycle - @in_flight.size + 1)))
 }
 
 // The part of that which holds within a cycle too, and after a safe stop.

@@ -27,6 +27,11 @@ spec fn LeadStep.is_sound(self, program: [Instruction], fed: [u16]) -> Bool {
 
 spec fn proposals(steps: [LeadStep]) -> [Proposal] { steps.filter_map(step => step.proposal()) }
 
+// The trailing core, with the writes that have been released.
+spec fn Pair.trail_machine(self) -> Machine {
+  Machine { state: @trail.state(), writes: agreed_writes(@comparisons) }
+}
+
 // The lead, with its queued writes as well.
 spec fn Pair.lead_machine(self) -> Machine {
   writes = @in_flight.last()?.after().writes else agreed_writes(@comparisons)
@@ -61,6 +66,7 @@ spec fn Pair.lead_is_sound(self, now: Int) -> Bool {
     and @queue.items() == proposals(@in_flight)
     and @lead_before(0).writes == agreed_writes(@comparisons)
     and writes_carry_over(@in_flight)
+    and @lead_carries_on()
     and shows(@queue.items(), agreed_writes(@comparisons), @lead_machine().writes)
     and @checkpoint.inputs_read <= @lead.inputs_read
     and every step in @in_flight { step.state.inputs_read <= @lead.inputs_read }
@@ -91,4 +97,38 @@ spec fn newest_store(queue: [Proposal], address: u16) -> u16? {
   last = queue.last() else return none
   if last.effect is :store(written, value) and written == address { return value }
   newest_store(queue[..queue.size - 1], address)
+}
+
+// Whether the trailing core has a flip that no comparison has covered.
+spec fn Pair.trail_is_flipped(self) -> Bool {
+  any flip in @unchecked_flips { flip.side == :trail }
+}
+
+// Whether the lead has one from before the step that it took in this cycle.
+spec fn Pair.lead_was_flipped(self, cycle: Int) -> Bool {
+  any flip in @unchecked_flips { flip.side == :lead and flip.cycle < cycle }
+}
+
+// Whether a flip could set the trailing core apart from the lead's step in this cycle.
+spec fn Pair.is_flipped(self, cycle: Int) -> Bool {
+  @trail_is_flipped() or @lead_was_flipped(cycle)
+}
+
+// The trailing core is about to start where the lead did in this cycle, unless there was a flip.
+spec fn Pair.trail_follows(self, cycle: Int) -> Bool {
+  @trail.state() == @lead_before(0).state or @is_flipped(cycle)
+}
+
+// The lead goes on from where each step left it, unless there was a flip just then.
+spec fn Pair.lead_carries_on(self) -> Bool {
+  every at in 0..@in_flight.size {
+    @lead_before(at + 1).state == @in_flight[at].state.state()
+      or @unchecked_flips.has(Flip { cycle: @in_flight[at].cycle, side: :lead })
+  }
+}
+
+// The trailing core has just done what the lead did `lag` cycles ago, unless there was a flip.
+spec fn Pair.trail_has_followed(self, effect: Effect) -> Bool {
+  @in_flight.first()?.step() == Step { state: @trail.state(), effect }
+    or @is_flipped(@cycle - @settings.lag)
 }

@@ -190,6 +190,9 @@ pub fn Pair.run(edit self, cycles: Size) -> Report {
   // It has each disagreement too, and says which one was a safe stop.
   claim if (old self).is_valid() { @has_reported(old self, result.disagreements) }
 
+  // The cores never disagree unless a flip can explain it.
+  claim before false_alarm() { not (old self).is_valid() }
+
   // The checkpoint never goes back, and each output takes it past another instruction.
   claim @instructions_done() >= (old self).instructions_done() + result.outputs.size
 
@@ -239,6 +242,7 @@ pub fn Pair.instructions_done(self) -> Size { @checkpoint.instructions_done }
 // Runs one cycle.
 inline fn Pair.tick(edit self, edit report: Report) {
   claim if (old self).is_valid() and old @status == :running { @is_valid() }
+  claim before false_alarm() { not (old self).is_valid() or old @status != :running }
   claim cost.steps() < cycle_cost((old self).backlog())
   claim @backlog() <= (old self).backlog() + 1
 
@@ -262,7 +266,7 @@ fn Pair.step_lead(edit self) {
     in_flight: @in_flight,
   })
 
-  claim @in_flight.size == old @in_flight.size + 1
+  claim @in_flight.size == old @in_flight.size + 1 and @lead_before(0) == (old self).lead_before(0)
   claim if (old self).keeps_records() and (old self).lead_is_sound(@cycle - 1) {
     @lead_is_sound(@cycle)
   }
@@ -325,6 +329,10 @@ fn Pair.step_trail(edit self) -> Effect {
   claim identical(self, Pair { ..old self, trail: @trail })
   claim every Core.step returned produced { result == produced }
   claim if result is :output(_, _) { @trail.instructions_done > @checkpoint.instructions_done }
+  claim if (old self).is_mid_cycle() {
+    Step { state: @trail.state(), effect: result } == (old self).trail_machine()
+      .step(@program, @in_flight[0].input(@fed, old @trail.inputs_read))
+  }
 
   // An input that was fed after the lead looked for it has to be missing for this core too.
   lead_waited = @due() is some(proposal) and proposal.effect == :wait
@@ -351,7 +359,10 @@ fn Pair.compare(edit self, effect: Effect, edit report: Report) {
       },
     ]
 
-  claim if (old self).is_mid_cycle() { @is_valid() }
+  claim if (old self).is_mid_cycle() and (old self).trail_has_followed(effect) { @is_valid() }
+  claim before false_alarm() {
+    not ((old self).is_mid_cycle() and (old self).trail_has_followed(effect))
+  }
 
   // A write is released exactly when both cores produced it, and nothing else is.
   claim every address: u16 {
@@ -427,8 +438,10 @@ fn Pair.disagree(edit self, lead: Effect, trail: Effect) -> Disagreement {
 
 fn Pair.detection_delay(self) -> Int {
   cause = @unchecked_flips.first_where(flip => flip.is_compared_by(@cycle, @settings.lag))
-  @cycle - (cause else panic("the cores disagreed, though no bit was flipped")).cycle
+  @cycle - (cause else false_alarm()).cycle
 }
+
+fn false_alarm() -> never { panic("the cores disagreed, though no bit was flipped") }
 
 // What the lead does after a flip isn't compared until the trailing core has caught up with it.
 fn Flip.is_compared_by(self, cycle: Size, lag: Cycles) -> Bool {
