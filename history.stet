@@ -86,6 +86,12 @@ spec fn Pair.memory_is_agreed(self) -> Bool {
   }
 }
 
+spec fn Settings.longest_delay(self) -> Int { @lag + @check_interval }
+
+spec fn are_prompt(disagreements: [Disagreement], settings: Settings) -> Bool {
+  every found in disagreements { 1 <= found.delay <= settings.longest_delay() }
+}
+
 // The inputs that are kept are the ones that were fed, from the checkpoint on.
 spec fn Pair.inputs_are_recorded(self) -> Bool {
   @fed.size == @checkpoint.inputs_read + @inputs.size
@@ -96,8 +102,8 @@ spec fn Pair.inputs_are_recorded(self) -> Bool {
 spec fn Pair.is_valid(self) -> Bool {
   @keeps_records()
     and @queue.size <= @settings.lag
-    and (@status == :safe_stop
-      or (@is_paced(0) and @lead_is_sound(@cycle) and @trail_follows(@cycle - @in_flight.size + 1)))
+    and (every flip in @unchecked_flips { @cycle - flip.cycle < @settings.longest_delay() })
+    and (@status == :safe_stop or @is_between_cycles())
 }
 
 // The part of that which holds within a cycle too, and after a safe stop.

@@ -49,6 +49,15 @@ spec fn Pair.is_paced(self, extra: Int) -> Bool {
   @head_start >= 0 and @in_flight.size + @head_start == @settings.lag + extra
 }
 
+// How the cores and the queue are left between two cycles, unless there has been a safe stop.
+spec fn Pair.is_between_cycles(self) -> Bool {
+  @is_paced(0)
+    and @lead_is_sound(@cycle)
+    and @trail_follows(@cycle - @in_flight.size + 1)
+    and @checks_in_time(@cycle)
+    and @flips_precede(@cycle + 1)
+}
+
 // Whether the lead has had its step in this cycle, and the oldest one in flight is next to be
 // compared.
 spec fn Pair.is_mid_cycle(self) -> Bool {
@@ -57,6 +66,8 @@ spec fn Pair.is_mid_cycle(self) -> Bool {
     and @keeps_records()
     and @is_paced(1)
     and @lead_is_sound(@cycle)
+    and @checks_in_time(@cycle)
+    and @flips_precede(@cycle)
 }
 
 // The steps in flight are the lead's, up to cycle `now`, and the queue has just their proposals.
@@ -131,4 +142,22 @@ spec fn Pair.lead_carries_on(self) -> Bool {
 spec fn Pair.trail_has_followed(self, effect: Effect) -> Bool {
   @in_flight.first()?.step() == Step { state: @trail.state(), effect }
     or @is_flipped(@cycle - @settings.lag)
+}
+
+// The cycle of one of the queue's proposals, or else the latest in which the lead will add the
+// next.
+spec fn Pair.check_cycle(self, at: Int, now: Int) -> Int {
+  if 0 <= at < @queue.size { @queue[at].cycle } else { now + @until_check }
+}
+
+// As of cycle `now`, a proposal follows each other one, and each flip, within `check_interval`.
+spec fn Pair.checks_in_time(self, now: Int) -> Bool {
+  interval = @settings.check_interval
+  1 <= @until_check <= interval
+    and (every at in 0..@queue.size { @check_cycle(at + 1, now) <= @queue[at].cycle + interval })
+    and every flip in @unchecked_flips { @check_cycle(0, now) <= flip.cycle + interval }
+}
+
+spec fn Pair.flips_precede(self, cycle: Int) -> Bool {
+  every flip in @unchecked_flips { flip.cycle < cycle }
 }

@@ -166,6 +166,9 @@ pub fn Pair.flip(edit self, side: Side, register: Register, bit: Bit) fails Stop
   claim fails == (old self).has_stopped()
   claim if old @status == :safe_stop { identical(self, old self) }
   claim @memory == old @memory and @checkpoint == old @checkpoint and @inputs == old @inputs
+  claim if succeeds {
+    @unchecked_flips == old @unchecked_flips + [Flip { cycle: @cycle, side }]
+  }
 
   if @has_stopped() { fail Stopped { status: @status } }
 
@@ -190,7 +193,8 @@ pub fn Pair.run(edit self, cycles: Size) -> Report {
   // It has each disagreement too, and says which one was a safe stop.
   claim if (old self).is_valid() { @has_reported(old self, result.disagreements) }
 
-  // The cores never disagree unless a flip can explain it.
+  // The cores never disagree unless a recent flip can explain it.
+  claim if (old self).is_valid() { are_prompt(result.disagreements, @settings) }
   claim before false_alarm() { not (old self).is_valid() }
 
   // The checkpoint never goes back, and each output takes it past another instruction.
@@ -209,6 +213,7 @@ pub fn Pair.run(edit self, cycles: Size) -> Report {
     invariant if (old self).is_valid() { @is_valid() }
     invariant agreed_outputs(@comparisons) == agreed_outputs(old @comparisons) + report.outputs
     invariant if (old self).is_valid() { @has_reported(old self, report.disagreements) }
+    invariant if (old self).is_valid() { are_prompt(report.disagreements, @settings) }
     invariant @backlog() <= (old self).backlog() + done
     invariant cost.steps() <= 5 + done * cycle_cost((old self).backlog() + cycles)
 
@@ -242,6 +247,12 @@ pub fn Pair.instructions_done(self) -> Size { @checkpoint.instructions_done }
 // Runs one cycle.
 inline fn Pair.tick(edit self, edit report: Report) {
   claim if (old self).is_valid() and old @status == :running { @is_valid() }
+  claim if (old self).is_valid()
+      and old @status == :running
+      and are_prompt(old report.disagreements, @settings) {
+    are_prompt(report.disagreements, @settings)
+  }
+
   claim before false_alarm() { not (old self).is_valid() or old @status != :running }
   claim cost.steps() < cycle_cost((old self).backlog())
   claim @backlog() <= (old self).backlog() + 1
@@ -270,6 +281,8 @@ fn Pair.step_lead(edit self) {
   claim if (old self).keeps_records() and (old self).lead_is_sound(@cycle - 1) {
     @lead_is_sound(@cycle)
   }
+
+  claim if (old self).checks_in_time(@cycle - 1) { @checks_in_time(@cycle) }
 
   // The queue gets nothing but what the lead has just done, and misses none of its writes.
   claim every at in 0..(old @queue.size) { @queue.get(at) == (old @queue).get(at) }
@@ -362,6 +375,10 @@ fn Pair.compare(edit self, effect: Effect, edit report: Report) {
   claim if (old self).is_mid_cycle() and (old self).trail_has_followed(effect) { @is_valid() }
   claim before false_alarm() {
     not ((old self).is_mid_cycle() and (old self).trail_has_followed(effect))
+  }
+
+  claim if (old self).is_mid_cycle() and are_prompt(old report.disagreements, @settings) {
+    are_prompt(report.disagreements, @settings)
   }
 
   // A write is released exactly when both cores produced it, and nothing else is.
