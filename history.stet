@@ -128,3 +128,22 @@ spec fn Pair.is_new(self) -> Bool {
       @register(:lead, register) == 0 and @register(:trail, register) == 0
     }
 }
+
+// The checkpoint, with the writes that have been released.
+spec fn Pair.agreed_machine(self) -> Machine {
+  Machine { state: @checkpoint.state(), writes: agreed_writes(@comparisons) }
+}
+
+// The pair has done just what one undisturbed core would have, and so has each core with no flip.
+spec fn Pair.is_on_course(self) -> Bool {
+  @agreed_machine().is_undisturbed(@program, @fed)
+    and (@status == :safe_stop
+      or (@trail_is_on_course() and @lead_is_on_course(@cycle - @in_flight.size + 1)))
+}
+
+// Whether each flip that no comparison has covered yet is in this core.
+spec fn Pair.flips_are_in(self, side: Side) -> Bool {
+  every flip in @unchecked_flips { flip.side == side }
+}
+
+spec fn Pair.has_an_unflipped_core(self) -> Bool { @flips_are_in(:lead) or @flips_are_in(:trail) }

@@ -144,6 +144,23 @@ spec fn Pair.trail_has_followed(self, effect: Effect) -> Bool {
     or @is_flipped(@cycle - @settings.lag)
 }
 
+spec fn Pair.trail_is_on_course(self) -> Bool {
+  @trail_is_flipped() or @trail_machine().is_undisturbed(@program, @fed)
+}
+
+// The same of the lead as it began its oldest step in flight, which it took in this cycle.
+spec fn Pair.lead_is_on_course(self, cycle: Int) -> Bool {
+  @lead_was_flipped(cycle) or @lead_before(0).is_undisturbed(@program, @fed)
+}
+
+// `is_on_course`, at the point where the trailing core has just had this effect.
+spec fn Pair.has_stepped_on_course(self, effect: Effect) -> Bool {
+  trail = @trail_machine().after(Step { state: @trail.state(), effect })
+  @agreed_machine().is_undisturbed(@program, @fed)
+    and (@trail_is_flipped() or trail.is_undisturbed(@program, @fed))
+    and @lead_is_on_course(@cycle - @settings.lag)
+}
+
 // The cycle of one of the queue's proposals, or else the latest in which the lead will add the
 // next.
 spec fn Pair.check_cycle(self, at: Int, now: Int) -> Int {

@@ -112,6 +112,12 @@ pub type Pair {
   claim every pub method {
     if (old self).is_valid() { @is_valid() }
   }
+  // Flips in one core at a time never change what the program does.
+  claim every pub method {
+    if (old self).is_valid() and (old self).is_on_course() and (old self).has_an_unflipped_core() {
+      @is_on_course()
+    }
+  }
 
 // Returns the byte program for these instructions.
 pub fn encode(program: [Instruction]) -> List<u8> {
@@ -123,7 +129,7 @@ pub fn encode(program: [Instruction]) -> List<u8> {
 // Returns a pair that's ready to run this byte program, with 0 in every register and address.
 pub fn Pair.new(program: [u8], settings: Settings = Settings {}) -> Pair fails InvalidProgram {
   claim if succeeds {
-    result.is_new() and result.is_valid() and result.settings == settings
+    result.is_new() and result.is_valid() and result.is_on_course() and result.settings == settings
   }
 
   claim if succeeds { instructions.spells(program, result.program) }
@@ -138,7 +144,7 @@ pub fn Pair.new(program: [u8], settings: Settings = Settings {}) -> Pair fails I
 
 // Starts the program over, as in a new pair. Memory is zeroed, and unread inputs are dropped.
 pub fn Pair.reset(edit self) {
-  claim @is_new()
+  claim @is_new() and @is_valid() and @is_on_course()
 
   self = powered_on(@program, @settings)
 }
@@ -155,6 +161,12 @@ pub fn Pair.feed(edit self, values: [u16]) fails Stopped {
   claim if succeeds { @inputs.into_list() == (old @inputs).into_list() + values }
 
   if @has_stopped() { fail Stopped { status: @status } }
+
+  proof {
+    meaning.feeding_is_harmless(@agreed_machine(), @program, @fed, values)
+    meaning.feeding_is_harmless(@trail_machine(), @program, @fed, values)
+    meaning.feeding_is_harmless(@lead_before(0), @program, @fed, values)
+  }
 
   @fed = proof_only(@fed + values)
   for value in values { @inputs.push_back(value) }
@@ -214,6 +226,13 @@ pub fn Pair.run(edit self, cycles: Size) -> Report {
     invariant agreed_outputs(@comparisons) == agreed_outputs(old @comparisons) + report.outputs
     invariant if (old self).is_valid() { @has_reported(old self, report.disagreements) }
     invariant if (old self).is_valid() { are_prompt(report.disagreements, @settings) }
+    invariant every flip in @unchecked_flips { (old @unchecked_flips).has(flip) }
+    invariant if (old self).is_valid()
+        and (old self).is_on_course()
+        and (old self).has_an_unflipped_core() {
+      @is_on_course()
+    }
+
     invariant @backlog() <= (old self).backlog() + done
     invariant cost.steps() <= 5 + done * cycle_cost((old self).backlog() + cycles)
 
@@ -253,6 +272,14 @@ inline fn Pair.tick(edit self, edit report: Report) {
     are_prompt(report.disagreements, @settings)
   }
 
+  claim every flip in @unchecked_flips { (old @unchecked_flips).has(flip) }
+  claim if (old self).is_valid()
+      and old @status == :running
+      and (old self).is_on_course()
+      and (old self).has_an_unflipped_core() {
+    @is_on_course()
+  }
+
   claim before false_alarm() { not (old self).is_valid() or old @status != :running }
   claim cost.steps() < cycle_cost((old self).backlog())
   claim @backlog() <= (old self).backlog() + 1
@@ -262,6 +289,15 @@ inline fn Pair.tick(edit self, edit report: Report) {
   if @head_start > 0 {
     @head_start -= 1
   } else {
+    proof if @is_mid_cycle() {
+      meaning.step_is_harmless(
+        @trail_machine(),
+        @program,
+        @fed,
+        @in_flight[0].input(@fed, @trail.inputs_read),
+      )
+    }
+
     effect = @step_trail()
     @compare(effect, edit report)
   }
@@ -381,6 +417,13 @@ fn Pair.compare(edit self, effect: Effect, edit report: Report) {
     are_prompt(report.disagreements, @settings)
   }
 
+  claim every flip in @unchecked_flips { (old @unchecked_flips).has(flip) }
+  claim if (old self).is_mid_cycle()
+      and (old self).has_stepped_on_course(effect)
+      and (old self).has_an_unflipped_core() {
+    @is_on_course()
+  }
+
   // A write is released exactly when both cores produced it, and nothing else is.
   claim every address: u16 {
     @read(address)
@@ -399,7 +442,7 @@ fn Pair.compare(edit self, effect: Effect, edit report: Report) {
 
   claim @checkpoint == if agree { old @trail } else { old @checkpoint }
   claim has_consumed(old @inputs, @inputs, @checkpoint.inputs_read - old @checkpoint.inputs_read)
-  claim @cycle == old @cycle
+  claim @cycle == old @cycle and @backlog() <= (old self).backlog()
 
   claim if not disagree and @status == :safe_stop { old @status == :safe_stop }
 
@@ -419,6 +462,13 @@ fn Pair.compare(edit self, effect: Effect, edit report: Report) {
   }
 
   proof if @is_mid_cycle() {
+    oldest = @in_flight[0]
+    meaning.step_is_harmless(
+      oldest.before,
+      @program,
+      @fed,
+      oldest.input(@fed, oldest.before.state.inputs_read),
+    )
     oldest_step_comes_first(@in_flight, @cycle)
     if @queue.size > 0 {
       release_is_unseen(@queue.items(), agreed_writes(@comparisons), @lead_machine().writes)

@@ -81,6 +81,27 @@ pub spec fn Machine.after(self, step: Step) -> Machine {
   Machine { state: step.state, writes: with_write(@writes, step.effect) }
 }
 
+// Its next step, if these are all the inputs from the first on.
+pub spec fn Machine.next_step(self, program: [Instruction], inputs: [u16]) -> Step {
+  @step(program, inputs.get(@state.inputs_read))
+}
+
+// One core that nobody disturbs, after this many cycles.
+pub spec fn undisturbed(program: [Instruction], inputs: [u16], cycles: Int) -> Machine {
+  claim 0 <= result.state.instructions_done <= max(cycles, 0) and result.state.inputs_read >= 0
+
+  if cycles <= 0 { return Machine {} }
+  machine = undisturbed(program, inputs, cycles - 1)
+  machine.after(machine.next_step(program, inputs))
+}
+
+// Whether it's just what that core would be after as many instructions.
+pub spec fn Machine.is_undisturbed(self, program: [Instruction], inputs: [u16]) -> Bool {
+  opaque
+
+  self == undisturbed(program, inputs, @state.instructions_done)
+}
+
 // Adds the effect if it's a store or an output.
 pub spec fn with_write(writes: [Effect], effect: Effect) -> [Effect] {
   if effect is :store(_, _) | :output(_, _) { writes + [effect] } else { writes }
@@ -111,3 +132,51 @@ spec fn State.jumping_if(self, is_taken: Bool, target: u16) -> Step {
 }
 
 spec fn word(value: Int) -> u16 { u16((value % 65_536 + 65_536) % 65_536) }
+
+// A step keeps a core undisturbed, even if the next input is held back from it.
+pub proof fn step_is_harmless(
+  machine: Machine,
+  program: [Instruction],
+  inputs: [u16],
+  input: u16?,
+) {
+  require input is none or input == inputs.get(machine.state.inputs_read)
+  claim if machine.is_undisturbed(program, inputs) {
+    machine.after(machine.step(program, input)).is_undisturbed(program, inputs)
+  }
+
+  ignores_unneeded_input(machine, program, inputs.get(machine.state.inputs_read))
+}
+
+// Later inputs don't change what a core has done so far.
+pub proof fn feeding_is_harmless(
+  machine: Machine,
+  program: [Instruction],
+  inputs: [u16],
+  more: [u16],
+) {
+  claim if machine.is_undisturbed(program, inputs) {
+    machine.is_undisturbed(program, inputs + more)
+  }
+
+  ignores_later_inputs(program, inputs, more, machine.state.instructions_done)
+}
+
+proof fn ignores_later_inputs(program: [Instruction], inputs: [u16], more: [u16], cycles: Int) {
+  claim if undisturbed(program, inputs, cycles).state.instructions_done == cycles {
+    undisturbed(program, inputs + more, cycles) == undisturbed(program, inputs, cycles)
+  }
+
+  if cycles > 0 {
+    machine = undisturbed(program, inputs, cycles - 1)
+    ignores_later_inputs(program, inputs, more, cycles - 1)
+    ignores_unneeded_input(machine, program, (inputs + more).get(machine.state.inputs_read))
+  }
+}
+
+// Only an instruction that would wait without an input looks at it.
+proof fn ignores_unneeded_input(machine: Machine, program: [Instruction], input: u16?) {
+  claim if machine.step(program, none).effect != :wait {
+    machine.step(program, input) == machine.step(program, none)
+  }
+}
