@@ -30,6 +30,9 @@ spec fn agreed_writes(comparisons: [Comparison]) -> [Effect] {
 
 // The outputs that both cores produced identically, in order.
 spec fn agreed_outputs(comparisons: [Comparison]) -> [Output] {
+  claim result.map(output => Effect.output(output.device, output.value))
+    == agreed_writes(comparisons).filter(write => write is :output(_, _))
+
   last = comparisons.last() else return []
   earlier = agreed_outputs(comparisons[..comparisons.size - 1])
   if last.agrees() and last.effect is :output(device, value) {
@@ -98,9 +101,21 @@ spec fn Pair.inputs_are_recorded(self) -> Bool {
     and every at in 0..@inputs.size { @inputs[at] == @fed[@checkpoint.inputs_read + at] }
 }
 
+// The pair only waits, halts or traps where a core at its checkpoint would.
+spec fn Pair.has_reason_to_stop(self) -> Bool {
+  next = @agreed_machine().next_step(@program, @fed).effect
+  match @status {
+    :running | :safe_stop => true
+    :waiting => next == :wait
+    :halted => next == :halt
+    :trapped => next == :trap
+  }
+}
+
 // What's true of every pair between calls. `new` makes it so, and each public method keeps it so.
 spec fn Pair.is_valid(self) -> Bool {
   @keeps_records()
+    and @has_reason_to_stop()
     and @queue.size <= @settings.lag
     and (every flip in @unchecked_flips { @cycle - flip.cycle < @settings.longest_delay() })
     and (@status == :safe_stop or @is_between_cycles())
@@ -147,3 +162,14 @@ spec fn Pair.flips_are_in(self, side: Side) -> Bool {
 }
 
 spec fn Pair.has_an_unflipped_core(self) -> Bool { @flips_are_in(:lead) or @flips_are_in(:trail) }
+
+// What proved.stet keeps track of, from one call to the next.
+internal spec fn Pair.has_run(self, flipped: Side, inputs: [u16], outputs: [Output]) -> Bool {
+  @is_valid()
+    and @is_on_course()
+    and @flips_are_in(flipped)
+    and @fed == inputs
+    and agreed_outputs(@comparisons) == outputs
+}
+
+internal spec fn Pair.source(self) -> [Instruction] { @program }

@@ -159,6 +159,8 @@ pub fn Pair.feed(edit self, values: [u16]) fails Stopped {
   claim if old @status == :safe_stop { identical(self, old self) }
   claim @memory == old @memory and @checkpoint == old @checkpoint
   claim if succeeds { @inputs.into_list() == (old @inputs).into_list() + values }
+  claim if succeeds { @fed == old @fed + values } else { identical(self, old self) }
+  claim identical(self, Pair { ..old self, status: @status, inputs: @inputs, fed: @fed })
 
   if @has_stopped() { fail Stopped { status: @status } }
 
@@ -178,7 +180,16 @@ pub fn Pair.flip(edit self, side: Side, register: Register, bit: Bit) fails Stop
   claim fails == (old self).has_stopped()
   claim if old @status == :safe_stop { identical(self, old self) }
   claim @memory == old @memory and @checkpoint == old @checkpoint and @inputs == old @inputs
-  claim if succeeds {
+  claim identical(self, Pair {
+    ..old self,
+    lead: @lead,
+    trail: @trail,
+    unchecked_flips: @unchecked_flips,
+  })
+
+  claim if fails {
+    identical(self, old self)
+  } else {
     @unchecked_flips == old @unchecked_flips + [Flip { cycle: @cycle, side }]
   }
 
@@ -215,6 +226,9 @@ pub fn Pair.run(edit self, cycles: Size) -> Report {
   // Inputs leave from the front, and just as many as are counted as consumed.
   claim @inputs_consumed() >= (old self).inputs_consumed()
   claim has_consumed(old @inputs, @inputs, @inputs_consumed() - (old self).inputs_consumed())
+
+  claim @fed == old @fed
+  claim every flip in @unchecked_flips { (old @unchecked_flips).has(flip) }
 
   // Memory is never copied, which would take over 8,000 steps.
   claim cost.steps() <= 10 + cycles * cycle_cost((old self).backlog() + cycles)

@@ -1,0 +1,73 @@
+// The rule that users rely on most, stated of the public calls alone. This file is only here for
+// its proof, and the package's users can't import it.
+
+import ./lockstep {
+  Bit, Effect, Instruction, InvalidProgram, Output, Pair, Register, Settings, Side,
+}
+import ./machine/meaning { undisturbed, word_after }
+
+pub type Action = run(Size) | feed(List<u16>) | flip(Register, Bit) | reset
+
+// A pair, and all that it has accepted and reported since its last reset.
+pub data Trial { pair: Pair, inputs: List<u16> = [], outputs: List<Output> = [] }
+
+// Makes any calls on a new pair, with every flip in the same core.
+pub fn flip_one_core(
+  program: [Instruction],
+  settings: Settings,
+  side: Side,
+  actions: [Action],
+) -> Trial fails InvalidProgram {
+  claim if program.size <= 65_536 { succeeds }
+  claim if succeeds { result.matches_one_core(program) }
+
+  var trial = Trial { pair: Pair(lockstep.encode(program), settings) }
+  for action in actions {
+    invariant trial.pair.source() == program
+      and trial.pair.has_run(side, trial.inputs, trial.outputs)
+
+    trial.take_action(action, side)
+  }
+
+  trial
+}
+
+fn Trial.take_action(edit self, action: Action, side: Side) {
+  claim if (old @pair).has_run(side, old @inputs, old @outputs) {
+    @pair.has_run(side, @inputs, @outputs)
+  }
+
+  claim @pair.source() == (old @pair).source()
+
+  match action {
+    :run(cycles) => @outputs.extend(@pair.run(cycles).outputs)
+    :feed(values) => {
+      @pair.feed(values) catch _ { return }
+      @inputs.extend(values)
+    }
+    :flip(register, bit) => @pair.flip(side, register, bit) catch _ {}
+    :reset => {
+      @pair.reset()
+      @inputs.clear()
+      @outputs.clear()
+    }
+  }
+}
+
+// Whether the pair has done just what one undisturbed core does in as many instructions.
+spec fn Trial.matches_one_core(self, program: [Instruction]) -> Bool {
+  core = undisturbed(program, @inputs, @pair.instructions_done())
+  next = core.next_step(program, @inputs).effect
+
+  @outputs.map(output => Effect.output(output.device, output.value))
+      == core.writes.filter(write => write is :output(_, _))
+    and (every address: u16 { @pair.read(address) == word_after(core.writes, address) })
+    and @pair.inputs_consumed() == core.state.inputs_read
+    and @pair.instructions_done() == core.state.instructions_done
+    and match @pair.status {
+      :running | :safe_stop => true
+      :waiting => next == :wait
+      :halted => next == :halt
+      :trapped => next == :trap
+    }
+}
