@@ -193,6 +193,14 @@ pub fn Pair.flip(edit self, side: Side, register: Register, bit: Bit) fails Stop
     @unchecked_flips == old @unchecked_flips + [Flip { cycle: @cycle, side }]
   }
 
+  claim every core: Side {
+    every other: Register {
+      is_hit = succeeds and core == side and other == register
+      (@register(core, other) ^ (old self).register(core, other))
+        == if is_hit { 1 << bit } else { 0 }
+    }
+  }
+
   if @has_stopped() { fail Stopped { status: @status } }
 
   @unchecked_flips.push(Flip { cycle: @cycle, side })
@@ -452,6 +460,16 @@ fn Pair.compare(edit self, effect: Effect, edit report: Report) {
     report.outputs == old report.outputs + [Output { cycle: @cycle, device, value }]
   } else {
     report.outputs == old report.outputs
+  }
+
+  // What both cores agree on takes effect, and a wait does only if the input is still missing.
+  claim if agree {
+    @status == match effect {
+      :halt => Status.halted
+      :trap => :trapped
+      :wait if @inputs.is_empty() => :waiting
+      else => old @status
+    }
   }
 
   claim @checkpoint == if agree { old @trail } else { old @checkpoint }
