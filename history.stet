@@ -12,6 +12,11 @@ spec data Comparison {
   checkpoint: Core,
 }
 
+// The comparison that's next, now that the trailing core has had this effect.
+spec fn Pair.comparison(self, effect: Effect) -> Comparison {
+  Comparison { cycle: @cycle, due: @due(), effect, state: @trail, checkpoint: @checkpoint }
+}
+
 spec fn Comparison.agrees(self) -> Bool {
   @due is some(due) and due.effect == @effect and due.state == @state
 }
@@ -162,6 +167,11 @@ spec fn Pair.flips_are_in(self, side: Side) -> Bool {
 }
 
 spec fn Pair.has_an_unflipped_core(self) -> Bool { @flips_are_in(:lead) or @flips_are_in(:trail) }
+
+// Whether it's on course, and one core is left to show up the other's flips.
+spec fn Pair.is_protected(self) -> Bool {
+  @is_valid() and @is_on_course() and @has_an_unflipped_core()
+}
 
 // What proved.stet keeps track of, from one call to the next.
 internal spec fn Pair.has_run(self, flipped: Side, inputs: [u16], outputs: [Output]) -> Bool {

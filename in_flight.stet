@@ -78,7 +78,7 @@ spec fn Pair.lead_is_sound(self, now: Int) -> Bool {
     and @lead_before(0).writes == agreed_writes(@comparisons)
     and writes_carry_over(@in_flight)
     and @lead_carries_on()
-    and shows(@queue.items(), agreed_writes(@comparisons), @lead_machine().writes)
+    and lead_sees(@queue.items(), agreed_writes(@comparisons), @lead_machine().writes)
     and @checkpoint.inputs_read <= @lead.inputs_read
     and every step in @in_flight { step.state.inputs_read <= @lead.inputs_read }
 }
@@ -96,7 +96,7 @@ spec fn writes_carry_over(steps: [LeadStep]) -> Bool {
 }
 
 // Whether looking in the queue, and then in memory, gives what all of the lead's writes left.
-spec fn shows(queue: [Proposal], released: [Effect], writes: [Effect]) -> Bool {
+spec fn lead_sees(queue: [Proposal], released: [Effect], writes: [Effect]) -> Bool {
   opaque
 
   every address: u16 {

@@ -99,24 +99,24 @@ pub type Pair {
   until_check: Int,
   // Oldest first. They only time a disagreement, and play no part in finding one.
   unchecked_flips: List<Flip> = [],
-  // One for each step that the trailing core has taken.
+  // The rest is a history for the claims, and isn't built. Each step of the trailing core adds one.
   comparisons: ProofOnly<List<Comparison>> = proof_only([]),
   // The lead's steps that the trailing core has yet to repeat, whether or not they were queued.
   in_flight: ProofOnly<List<LeadStep>> = proof_only([]),
+  // Every input since the last reset.
   fed: ProofOnly<List<u16>> = proof_only([]),
 }
   claim @retries_without_progress <= @settings.max_retries
   claim @checkpoint.instructions_done <= @trail.instructions_done
   claim 0 <= @trail.inputs_read - @checkpoint.inputs_read <= @inputs.size
   claim every pub method { @program == old @program and @settings == old @settings }
+  // Memory, the retries and the queue always follow from the pair's history.
   claim every pub method {
     if (old self).is_valid() { @is_valid() }
   }
   // Flips in one core at a time never change what the program does.
   claim every pub method {
-    if (old self).is_valid() and (old self).is_on_course() and (old self).has_an_unflipped_core() {
-      @is_on_course()
-    }
+    if (old self).is_protected() { @is_on_course() }
   }
 
 // Returns the byte program for these instructions.
@@ -235,6 +235,7 @@ pub fn Pair.run(edit self, cycles: Size) -> Report {
   claim @inputs_consumed() >= (old self).inputs_consumed()
   claim has_consumed(old @inputs, @inputs, @inputs_consumed() - (old self).inputs_consumed())
 
+  // It makes up no input and no flip.
   claim @fed == old @fed
   claim every flip in @unchecked_flips { (old @unchecked_flips).has(flip) }
 
@@ -249,12 +250,7 @@ pub fn Pair.run(edit self, cycles: Size) -> Report {
     invariant if (old self).is_valid() { @has_reported(old self, report.disagreements) }
     invariant if (old self).is_valid() { are_prompt(report.disagreements, @settings) }
     invariant every flip in @unchecked_flips { (old @unchecked_flips).has(flip) }
-    invariant if (old self).is_valid()
-        and (old self).is_on_course()
-        and (old self).has_an_unflipped_core() {
-      @is_on_course()
-    }
-
+    invariant if (old self).is_protected() { @is_on_course() }
     invariant @backlog() <= (old self).backlog() + done
     invariant cost.steps() <= 5 + done * cycle_cost((old self).backlog() + cycles)
 
@@ -287,22 +283,16 @@ pub fn Pair.instructions_done(self) -> Size { @checkpoint.instructions_done }
 
 // Runs one cycle.
 inline fn Pair.tick(edit self, edit report: Report) {
-  claim if (old self).is_valid() and old @status == :running { @is_valid() }
-  claim if (old self).is_valid()
-      and old @status == :running
-      and are_prompt(old report.disagreements, @settings) {
+  spec was_ready = (old self).is_valid() and old @status == :running
+
+  claim if was_ready { @is_valid() }
+  claim if was_ready and (old self).is_protected() { @is_on_course() }
+  claim if was_ready and are_prompt(old report.disagreements, @settings) {
     are_prompt(report.disagreements, @settings)
   }
 
+  claim before false_alarm() { not was_ready }
   claim every flip in @unchecked_flips { (old @unchecked_flips).has(flip) }
-  claim if (old self).is_valid()
-      and old @status == :running
-      and (old self).is_on_course()
-      and (old self).has_an_unflipped_core() {
-    @is_on_course()
-  }
-
-  claim before false_alarm() { not (old self).is_valid() or old @status != :running }
   claim cost.steps() < cycle_cost((old self).backlog())
   claim @backlog() <= (old self).backlog() + 1
 
@@ -419,17 +409,8 @@ fn Pair.compare(edit self, effect: Effect, edit report: Report) {
   spec agree = (old self).due() is some(due) and due.effect == effect and due.state == old @trail
   spec disagree = not agree and ((old self).due() is not none or effect != :nothing)
 
-  claim @comparisons
-    == old @comparisons + [
-      Comparison {
-        cycle: @cycle,
-        due: (old self).due(),
-        effect,
-        state: old @trail,
-        checkpoint: old @checkpoint,
-      },
-    ]
-
+  // The history gets this comparison, and the rules that are stated of it still hold.
+  claim @comparisons == old @comparisons + [(old self).comparison(effect)]
   claim if (old self).is_mid_cycle() and (old self).trail_has_followed(effect) { @is_valid() }
   claim before false_alarm() {
     not ((old self).is_mid_cycle() and (old self).trail_has_followed(effect))
@@ -507,11 +488,7 @@ fn Pair.compare(edit self, effect: Effect, edit report: Report) {
     }
   }
 
-  @comparisons = proof_only(
-    @comparisons
-      + [Comparison { cycle: @cycle, due: @due(), effect, state: @trail, checkpoint: @checkpoint }],
-  )
-
+  @comparisons = proof_only(@comparisons + [@comparison(effect)])
   @in_flight = proof_only(@in_flight[min(1, @in_flight.size)..])
 
   proposal = @due() else {

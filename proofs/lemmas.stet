@@ -16,8 +16,8 @@ proof fn oldest_step_comes_first(steps: [LeadStep], now: Int) {
 
 // Moving the oldest write from the queue to memory changes nothing that the lead sees.
 proof fn release_is_unseen(queue: [Proposal], released: [Effect], writes: [Effect]) {
-  require queue.size > 0, shows(queue, released, writes)
-  claim shows(queue[1..], with_write(released, queue[0].effect), writes)
+  require queue.size > 0, lead_sees(queue, released, writes)
+  claim lead_sees(queue[1..], with_write(released, queue[0].effect), writes)
 
   prove every address: u16 {
     newest_store(queue, address)
