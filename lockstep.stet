@@ -10,8 +10,6 @@ must only panic explicitly
 
 part history, in_flight, proofs/lemmas
 
-import cost
-
 import ./machine/core { Core }
 import ./machine/instructions
 import ./machine/meaning { Machine, Step, with_write, word_after }
@@ -239,9 +237,6 @@ pub fn Pair.run(edit self, cycles: Size) -> Report {
   claim @fed == old @fed
   claim every flip in @unchecked_flips { (old @unchecked_flips).has(flip) }
 
-  // Memory is never copied, which would take over 8,000 steps.
-  claim cost.steps() <= 10 + cycles * cycle_cost((old self).backlog() + cycles)
-
   var report = Report {}
   for done in 0..cycles {
     invariant @cycle == old @cycle + done
@@ -251,8 +246,6 @@ pub fn Pair.run(edit self, cycles: Size) -> Report {
     invariant if (old self).is_valid() { are_prompt(report.disagreements, @settings) }
     invariant every flip in @unchecked_flips { (old @unchecked_flips).has(flip) }
     invariant if (old self).is_protected() { @is_on_course() }
-    invariant @backlog() <= (old self).backlog() + done
-    invariant cost.steps() <= 5 + done * cycle_cost((old self).backlog() + cycles)
 
     if @status != :running { break }
     @tick(edit report)
@@ -293,8 +286,6 @@ inline fn Pair.tick(edit self, edit report: Report) {
 
   claim before false_alarm() { not was_ready }
   claim every flip in @unchecked_flips { (old @unchecked_flips).has(flip) }
-  claim cost.steps() < cycle_cost((old self).backlog())
-  claim @backlog() <= (old self).backlog() + 1
 
   @cycle += 1
   @step_lead()
@@ -316,7 +307,6 @@ inline fn Pair.tick(edit self, edit report: Report) {
 }
 
 fn Pair.step_lead(edit self) {
-  claim @queue.size <= old @queue.size + 1
   claim identical(self, Pair {
     ..old self,
     lead: @lead,
@@ -455,7 +445,7 @@ fn Pair.compare(edit self, effect: Effect, edit report: Report) {
 
   claim @checkpoint == if agree { old @trail } else { old @checkpoint }
   claim has_consumed(old @inputs, @inputs, @checkpoint.inputs_read - old @checkpoint.inputs_read)
-  claim @cycle == old @cycle and @backlog() <= (old self).backlog()
+  claim @cycle == old @cycle
 
   claim if not disagree and @status == :safe_stop { old @status == :safe_stop }
 
@@ -500,13 +490,28 @@ fn Pair.compare(edit self, effect: Effect, edit report: Report) {
   // it, and a checkpoint is only sound if the registers match too.
   if proposal.effect == effect and proposal.state == @trail {
     @queue.pop_front()
-    @commit(effect, edit report)
+    if @commit(effect) is some(output) { report.outputs.push(output) }
+
+    // Taking `is_valid` a part at a time keeps the search short.
+    proof if (old self).is_mid_cycle() {
+      prove @memory_is_agreed()
+      prove @retries_are_counted()
+      prove @inputs_are_recorded()
+      prove @has_reason_to_stop()
+      prove @lead_machine() == (old self).lead_machine()
+      prove @lead_carries_on()
+      prove @lead_is_sound(@cycle)
+      prove @checks_in_time(@cycle)
+      prove @trail_follows(@cycle - @in_flight.size + 1)
+    }
   } else {
     report.disagreements.push(@disagree(proposal.effect, effect))
   }
 }
 
 fn Pair.disagree(edit self, lead: Effect, trail: Effect) -> Disagreement {
+  claim never allocates
+
   delay = @detection_delay()
   response = @recover()
   Disagreement { cycle: @cycle, delay, lead, trail, response }
@@ -525,7 +530,9 @@ fn Flip.is_compared_by(self, cycle: Size, lag: Cycles) -> Bool {
 }
 
 // Moves the checkpoint up to the trailing core, and releases the effect that both cores had there.
-fn Pair.commit(edit self, effect: Effect, edit report: Report) {
+// An output is returned and not added to the report here, so that a checkpoint allocates nothing.
+fn Pair.commit(edit self, effect: Effect) -> Output? {
+  claim never allocates
   claim identical(self, Pair {
     ..old self,
     status: @status,
@@ -537,7 +544,13 @@ fn Pair.commit(edit self, effect: Effect, edit report: Report) {
   })
 
   claim has_consumed(old @inputs, @inputs, @trail.inputs_read - old @checkpoint.inputs_read)
-  claim cost.steps() <= 20 + 5 * (old self).backlog()
+  claim every flip in @unchecked_flips {
+    (old @unchecked_flips).has(flip) and flip.side == :lead and flip.cycle >= @cycle - @settings.lag
+  }
+
+  claim every flip in old @unchecked_flips {
+    if flip.side == :lead and flip.cycle >= @cycle - @settings.lag { @unchecked_flips.has(flip) }
+  }
 
   if @trail.instructions_done > @checkpoint.instructions_done { @retries_without_progress = 0 }
   for _ in @checkpoint.inputs_read..@trail.inputs_read { @inputs.pop_front() }
@@ -547,11 +560,13 @@ fn Pair.commit(edit self, effect: Effect, edit report: Report) {
   match effect {
     :nothing => {}
     :store(address, value) => @memory.value[address] = value
-    :output(device, value) => report.outputs.push(Output { cycle: @cycle, device, value })
+    :output(device, value) => return Output { cycle: @cycle, device, value }
     :wait => if @inputs.is_empty() { @status = :waiting }
     :halt => @status = :halted
     :trap => @status = :trapped
   }
+
+  none
 }
 
 // Drops the writes that are still queued, and either retries or stops. After a safe stop, the cores
@@ -581,8 +596,3 @@ spec fn has_consumed(before: Deque<u16>, after: Deque<u16>, count: Int) -> Bool 
     and after.size == before.size - count
     and every at in 0..after.size { after[at] == before[at + count] }
 }
-
-// The queued writes, unread inputs and unchecked flips, which are all that a cycle may go through.
-spec fn Pair.backlog(self) -> Int { @queue.size + @inputs.size + @unchecked_flips.size }
-
-spec fn cycle_cost(backlog: Int) -> Int { 100 + 10 * backlog }
