@@ -162,6 +162,7 @@ pub fn Pair.feed(edit self, values: [u16]) fails Stopped {
 
   if @has_stopped() { fail Stopped { status: @status } }
 
+  // More inputs don't take the checkpoint, or either core, off course.
   proof {
     meaning.feeding_is_harmless(@agreed_machine(), @program, @fed, values)
     meaning.feeding_is_harmless(@trail_machine(), @program, @fed, values)

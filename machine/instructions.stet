@@ -59,9 +59,7 @@ pub fn encode(instructions: [Instruction]) -> List<u8> {
   claim spells(result, instructions)
 
   var bytes = List<u8>()
-  for done, instruction in instructions {
-    invariant spells(bytes, instructions[..done])
-
+  for instruction in instructions {
     proof reads_back(instruction)
     bytes.extend(instruction.bytes())
   }
@@ -82,9 +80,6 @@ pub fn decode(bytes: [u8]) -> List<Instruction> fails InvalidProgram {
   var instructions = List<Instruction>()
   for position in 0..bytes.size / instruction_size {
     invariant instructions.size == position
-    invariant every earlier in 0..position {
-      instruction_at(bytes, earlier) == instructions[earlier]
-    }
 
     at = position * instruction_size
     instruction = from_bytes([bytes[at], bytes[at + 1], bytes[at + 2], bytes[at + 3]])

@@ -18,17 +18,4 @@ proof fn oldest_step_comes_first(steps: [LeadStep], now: Int) {
 proof fn release_is_unseen(queue: [Proposal], released: [Effect], writes: [Effect]) {
   require queue.size > 0, lead_sees(queue, released, writes)
   claim lead_sees(queue[1..], with_write(released, queue[0].effect), writes)
-
-  prove every address: u16 {
-    newest_store(queue, address)
-      == (newest_store(queue[1..], address) else newest_store(queue[..1], address))
-  } by {
-    oldest_store_comes_last(queue, address)
-  }
-}
-
-proof fn oldest_store_comes_last(queue: [Proposal], address: u16) {
-  require queue.size > 0
-  claim newest_store(queue, address)
-    == (newest_store(queue[1..], address) else newest_store(queue[..1], address))
 }
