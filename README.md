@@ -79,16 +79,28 @@ An instruction is four bytes: the opcode, `a * 16 + b` for its registers (`:pc` 
 bench/main.stet measures 6 to 8 ns for a cycle of both cores, and about 60 ns for a flip with its retry.
 
 ## What's proved
-- A comparison releases a write exactly when the trailing core's effect and registers match the ones that the lead queued `lag` cycles before. Stepping a core, feeding and flipping never change memory.
-- A disagreement releases nothing, and leaves the checkpoint and the inputs as they were. A retry puts both cores at the checkpoint, with an empty queue, and doing so allocates nothing.
-- The count of agreed instructions never goes back during a run, and goes up by at least one for each output.
-- Inputs are kept in the order they were fed. A run removes them only from the front, and just as many as it counts as consumed.
-- A disagreement is a safe stop exactly when the retries are used up, and a comparison gives them back only for progress. After a safe stop, `run`, `feed` and `flip` change nothing and release nothing, and `reset` clears it.
-- Each instruction decodes from its four bytes as itself.
+These hold for every program, setting and order of calls.
+- **Flips in just one core never change what the program does.** The outputs, the memory and the inputs consumed are those of one undisturbed core that has run `instructions_done()` instructions, so no output is lost or repeated and no input is read twice. The pair only waits, halts or traps where that core would. Both cores may be flipped, too, as long as no `run` starts with a flip in each that's still to be compared.
+- **Only what both cores produce is released,** whatever is flipped. A write is released exactly when the trailing core's effect and registers match the lead's from `lag` cycles before. Memory holds just those stores, and `run` reports just those outputs, once each and in order.
+- **Each disagreement is reported,** with its cycle, both effects and whether it was a safe stop. It releases nothing and consumes no input, and a retry puts both cores at the checkpoint.
+- **The cores never disagree unless a bit was flipped.** Within `lag + check_interval` cycles, a comparison covers each flip or a retry undoes it, unless the pair stops first. Each reported delay is from 1 to that many cycles.
+- **A safe stop comes exactly when there have been more than `max_retries` disagreements with no progress.** After it, `run`, `feed` and `flip` change nothing and release nothing.
+- `reset` clears any stop, zeroes memory, the registers and the counts, drops the inputs, and keeps the program and the settings.
+- Each core runs each instruction as the table above says. The lead sees its own queued stores at any lag, the trailing core sees only memory, and both get the inputs in the order they were fed. Between cycles, the queue holds at most `lag` entries.
+- `flip` changes the one bit that it names, and a program that `encode` wrote loads as the same instructions, if there are at most 65,536.
+
+The compiler also checks that making a checkpoint or a retry allocates nothing, apart from adding to the report.
+
+### Where the proofs stop
+- They compare the cores with machine/meaning.stet, which is the table above written out by hand. A mistake in both it and the core would only show in the tests.
+- They're about calls that return. The counts of cycles, instructions and inputs are checked for overflow at run time, and would panic past 2^56.
+- The first rule says that whatever was done is right, and not how much is done in a given time. Enough flips can always force a safe stop.
+
+To read them, start with proved.stet, which states the first rule of the public calls alone. The rest are the claims in lockstep.stet, whose terms history.stet and in_flight.stet define. Most start from `is_valid`, which `Pair(…)` is proved to make true and every call to keep true.
 
 ## What's only tested
-Random programs, inputs and flips are compared with a slow pair that copies whole machines, and with a single undisturbed core. That, and examples, cover the rest:
-- What each instruction computes, and which input or queued store it's given.
-- That flips in just one core never change the outputs, the memory or the inputs consumed, so that no output is lost or repeated from end to end.
-- The detection delays, their bound, and the queue's bound.
-- That the cores never disagree without a flip. This is also checked at each disagreement, and would be a panic.
+Random programs, inputs and flips, with lags of up to 300, are compared with a slow pair that copies whole machines, and with a single undisturbed core. That, and examples, cover the rest:
+- That a checkpoint or a retry doesn't copy memory into space that's already there. test/no_copy.stet times each kind against a real copy.
+- The exact timing: how many instructions a number of cycles gets through, when the cores are compared if nothing is written, and which flip a delay counts from.
+- That the opcodes and the bytes' layout are those above, and which error a bad program gets.
+- The count that `retries()` gives, and the registers that the cores keep after a safe stop.
