@@ -84,7 +84,8 @@ These hold for every program, setting and order of calls.
 - **Only what both cores produce is released,** whatever is flipped. A write is released exactly when the trailing core's effect and registers match the lead's from `lag` cycles before. Memory holds just those stores, and `run` reports just those outputs, once each and in order.
 - **Each disagreement is reported,** with its cycle, both effects and whether it was a safe stop. It releases nothing and consumes no input, and a retry puts both cores at the checkpoint.
 - **The cores never disagree unless a bit was flipped.** Within `lag + check_interval` cycles, a comparison covers each flip or a retry undoes it, unless the pair stops first. Each reported delay is from 1 to that many cycles.
-- **A safe stop comes exactly when there have been more than `max_retries` disagreements with no progress.** After it, `run`, `feed` and `flip` change nothing and release nothing.
+- **A safe stop comes exactly when there have been more than `max_retries` disagreements with no progress.**
+- After a safe stop, a halt or a trap, `run`, `feed` and `flip` change nothing and release nothing. Until then, every input and flip is accepted. A waiting pair stands still, and goes on once it's fed an input.
 - `reset` clears any stop, zeroes memory, the registers and the counts, drops the inputs, and keeps the program and the settings.
 - Each core runs each instruction as the table above says. The lead sees its own queued stores at any lag, the trailing core sees only memory, and both get the inputs in the order they were fed. Between cycles, the queue holds at most `lag` entries.
 - `flip` changes the one bit that it names, and a program that `encode` wrote loads as the same instructions, if there are at most 65,536.

@@ -159,6 +159,7 @@ pub fn Pair.feed(edit self, values: [u16]) fails Stopped {
   claim if succeeds { @inputs.into_list() == (old @inputs).into_list() + values }
   claim if succeeds { @fed == old @fed + values } else { identical(self, old self) }
   claim identical(self, Pair { ..old self, status: @status, inputs: @inputs, fed: @fed })
+  claim @status == if succeeds and not values.is_empty() { :running } else { old @status }
 
   if @has_stopped() { fail Stopped { status: @status } }
 
@@ -211,7 +212,7 @@ pub fn Pair.flip(edit self, side: Side, register: Register, bit: Bit) fails Stop
 
 // Runs this many cycles, or fewer if the pair stops or has to wait for an input.
 pub fn Pair.run(edit self, cycles: Size) -> Report {
-  claim if old @status == :safe_stop { identical(self, old self) and result.outputs.is_empty() }
+  claim if old @status != :running { identical(self, old self) and result == Report {} }
   claim @status != :running or @cycle == old @cycle + cycles
   claim before Pair.compare(_, effect, _) {
     last Pair.step_trail returned produced and effect == produced
@@ -256,7 +257,12 @@ pub fn Pair.run(edit self, cycles: Size) -> Report {
 }
 
 // Says whether the pair has halted, trapped or made a safe stop.
-pub fn Pair.has_stopped(self) -> Bool { @status is :halted | :trapped | :safe_stop }
+pub fn Pair.has_stopped(self) -> Bool {
+  // Without this, the claims on `feed` and `flip` would let them refuse every call.
+  claim result == (@status != :running and @status != :waiting)
+
+  @status is :halted | :trapped | :safe_stop
+}
 
 // Returns what one core has in a register now, whether or not the other agrees.
 pub fn Pair.register(self, side: Side, register: Register) -> u16 {

@@ -1,6 +1,6 @@
 // When writes are released, and how the cores get their inputs.
 
-import ../lockstep { Instruction, Output, Pair, Settings, Side, Stopped, encode }
+import ../lockstep { Instruction, Output, Pair, Report, Settings, Side, Stopped, encode }
 import ./programs { running_total, send_seven, values }
 
 test "an output is released when the trailing core produces it" {
@@ -69,6 +69,19 @@ test "a program that runs off its end traps" {
   expect values(pair.run(100)) == [0] and pair.status == :trapped
   expect pair.feed([1]) fails Stopped { status: :trapped }
   expect pair.flip(:lead, :r0, 0) fails Stopped { status: :trapped }
+}
+
+test "a pair that has halted stays halted until it's reset" {
+  var pair = Pair(send_seven())
+  expect values(pair.run(100)) == [7] and pair.has_stopped()
+
+  cycle = pair.cycle
+  expect pair.feed([1]) fails Stopped { status: :halted }
+  expect pair.flip(each(Side.all), :pc, 1) fails Stopped { status: :halted }
+  expect pair.run(100) == Report {} and pair.status == :halted and pair.cycle == cycle
+
+  pair.reset()
+  expect not pair.has_stopped() and values(pair.run(100)) == [7]
 }
 
 test "a write that the cores disagree on isn't released" {
