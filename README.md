@@ -83,7 +83,7 @@ These hold for every program, setting and order of calls.
 - **Flips in just one core never change what the program does.** The outputs, the memory and the inputs consumed are those of one undisturbed core that has run `instructions_done()` instructions, so no output is lost or repeated and no input is read twice. The pair only waits, halts or traps where that core would. Both cores may be flipped, too, as long as no `run` starts with a flip in each that's still to be compared.
 - **Only what both cores produce is released,** whatever is flipped. A write is released exactly when the trailing core's effect and registers match the lead's from `lag` cycles before. Memory holds just those stores, and `run` reports just those outputs, once each and in order.
 - **Each disagreement is reported,** with its cycle, both effects and whether it was a safe stop. It releases nothing and consumes no input, and a retry puts both cores at the checkpoint.
-- **The cores never disagree unless a bit was flipped.** Within `lag + check_interval` cycles, a comparison covers each flip or a retry undoes it, unless the pair stops first. Each reported delay is from 1 to that many cycles.
+- **The cores never disagree unless a bit was flipped.** Within `lag + check_interval` cycles, a comparison covers each flip or a retry undoes it, unless the pair stops first. Each reported delay is the time since a flip that was still to be compared, and is from 1 to that many cycles.
 - **A safe stop comes exactly when there have been more than `max_retries` disagreements with no progress.**
 - After a safe stop, a halt or a trap, `run`, `feed` and `flip` change nothing and release nothing. Until then, every input and flip is accepted. A waiting pair stands still, and goes on once it's fed an input.
 - `reset` clears any stop, zeroes memory, the registers and the counts, drops the inputs, and keeps the program and the settings.
@@ -102,6 +102,6 @@ To read them, start with proved.stet, which states the first rule of the public 
 ## What's only tested
 Random programs, inputs and flips, with lags of up to 300, are compared with a slow pair that copies whole machines, and with a single undisturbed core. That, and examples, cover the rest:
 - That a checkpoint or a retry doesn't copy memory into space that's already there. test/no_copy.stet times each kind against a real copy.
-- The exact timing: how many instructions a number of cycles gets through, when the cores are compared if nothing is written, and which flip a delay counts from.
+- The exact timing: how many instructions a number of cycles gets through, when the cores are compared if nothing is written, and that a delay counts from the earliest flip, if there were several.
 - That the opcodes and the bytes' layout are those above, and which error a bad program gets.
 - The count that `retries()` gives, and the registers that the cores keep after a safe stop.

@@ -100,6 +100,13 @@ spec fn are_prompt(disagreements: [Disagreement], settings: Settings) -> Bool {
   every found in disagreements { 1 <= found.delay <= settings.longest_delay() }
 }
 
+// Whether each delay is the time since one of these flips.
+spec fn are_timed_from(disagreements: [Disagreement], flips: [Flip]) -> Bool {
+  every found in disagreements {
+    any flip in flips { found.delay == found.cycle - flip.cycle }
+  }
+}
+
 // The inputs that are kept are the ones that were fed, from the checkpoint on.
 spec fn Pair.inputs_are_recorded(self) -> Bool {
   @fed.size == @checkpoint.inputs_read + @inputs.size

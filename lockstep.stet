@@ -226,6 +226,7 @@ pub fn Pair.run(edit self, cycles: Size) -> Report {
 
   // The cores never disagree unless a recent flip can explain it.
   claim if (old self).is_valid() { are_prompt(result.disagreements, @settings) }
+  claim are_timed_from(result.disagreements, old @unchecked_flips)
   claim before false_alarm() { not (old self).is_valid() }
 
   // The checkpoint never goes back, and each output takes it past another instruction.
@@ -246,6 +247,7 @@ pub fn Pair.run(edit self, cycles: Size) -> Report {
     invariant agreed_outputs(@comparisons) == agreed_outputs(old @comparisons) + report.outputs
     invariant if (old self).is_valid() { @has_reported(old self, report.disagreements) }
     invariant if (old self).is_valid() { are_prompt(report.disagreements, @settings) }
+    invariant are_timed_from(report.disagreements, old @unchecked_flips)
     invariant every flip in @unchecked_flips { (old @unchecked_flips).has(flip) }
     invariant if (old self).is_protected() { @is_on_course() }
 
@@ -291,6 +293,7 @@ inline fn Pair.tick(edit self, edit report: Report) {
     are_prompt(report.disagreements, @settings)
   }
 
+  claim are_timed_from(report.disagreements[old report.disagreements.size..], old @unchecked_flips)
   claim before false_alarm() { not was_ready }
   claim every flip in @unchecked_flips { (old @unchecked_flips).has(flip) }
 
@@ -417,6 +420,7 @@ fn Pair.compare(edit self, effect: Effect, edit report: Report) {
     are_prompt(report.disagreements, @settings)
   }
 
+  claim are_timed_from(report.disagreements[old report.disagreements.size..], old @unchecked_flips)
   claim every flip in @unchecked_flips { (old @unchecked_flips).has(flip) }
   claim if (old self).is_mid_cycle()
       and (old self).has_stepped_on_course(effect)
