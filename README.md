@@ -54,7 +54,9 @@ demo/main.stet tries every single flip on an infusion pump's controller, and the
 ## How it checks itself
 The lead queues each store, output, wait, halt and trap, along with its registers. When the trailing core gets there, both the effect and the registers have to match. Then the write is released, and those registers become the checkpoint: 32 bytes, with two counts. Memory and the devices are always at the checkpoint, so a retry just empties the queue and reloads both cores. Inputs stay recorded until the checkpoint passes them, and a retry reads them from that record.
 
-A flip in one core is found within `lag + check_interval` cycles, unless it no longer matters by then, as when the program has overwritten it. **The same flip at the same instruction of both cores gets through,** as it would in hardware. So can one that hits both cores in the same cycle, if nothing uses or compares that register in the `lag` cycles between them.
+A flip in one core is found within `lag + check_interval` cycles, unless it no longer matters by then, as when the program has overwritten it.
+
+**Flips in both cores can release a wrong write, with no disagreement.** That happens whenever they leave the cores alike by the next comparison, as the same flip at the same instruction of each does. A flip that hits both in the same cycle can do it too, even in a register that's in use. With `check_interval: 1` it can't, except before the first cycle or just after a retry, when both cores are at the same instruction.
 
 ## The cores
 Each has eight 16-bit registers, `:r0` to `:r6` and the program counter `:pc`, which counts instructions. They share 65,536 words of memory, and a separate read-only program of up to 65,536 instructions. Everything starts at 0, each instruction takes one cycle, and arithmetic is unsigned and wraps.
@@ -103,5 +105,6 @@ To read them, start with proved.stet, which states the first rule of the public 
 Random programs, inputs and flips, with lags of up to 300, are compared with a slow pair that copies whole machines, and with a single undisturbed core. That, and examples, cover the rest:
 - That a checkpoint or a retry doesn't copy memory into space that's already there. test/no_copy.stet times each kind against a real copy.
 - The exact timing: how many instructions a number of cycles gets through, when the cores are compared if nothing is written, and that a delay counts from the earliest flip, if there were several.
+- Which flips in both cores get through.
 - That the opcodes and the bytes' layout are those above, and which error a bad program gets.
 - The count that `retries()` gives, and the registers that the cores keep after a safe stop.

@@ -1,7 +1,7 @@
 // How long a flip takes to be found, and which flips never are.
 
-import ../lockstep { Pair, Report, Settings, Side, encode }
-import ./programs { send_seven, values }
+import ../lockstep { Bit, Instruction, Pair, Register, Report, Settings, Side, encode }
+import ./programs { running_total, send_seven, values }
 
 fn delays(report: Report) -> List<Int> { report.disagreements.map(found => found.delay) }
 
@@ -69,4 +69,27 @@ test "the same flip at the same instruction of both cores gets through" {
   pair.flip(:trail, :r1, 3)
   report = pair.run(100)
   expect values(report) == [15] and report.disagreements == []
+}
+
+test "a flip that hits both cores in the same cycle can get through in a register that's in use" {
+  program = List.filled(8, Instruction.add_number(:r1, 1)) + [Instruction.output(:r1, 1), :halt]
+  var pair = Pair(encode(program))
+  _ = pair.run(5)
+  for side in Side.all { pair.flip(side, :r1, 6) }
+  report = pair.run(100)
+  expect values(report) == [8 + 64] and report.disagreements == []
+}
+
+test "comparing in every cycle stops a flip that hits both cores, once they're apart" {
+  settings = Settings { lag: each(1, 3), check_interval: 1 }
+  register = each(Register.all)
+  for cycle in 1..30 {
+    for bit in 0..16 {
+      var pair = Pair(running_total(), settings)
+      pair.feed([1, 10, 100, 1000])
+      before = pair.run(cycle)
+      for side in Side.all { pair.flip(side, register, Bit(bit)) }
+      expect values(before) + values(pair.run(1000)) == [1, 11, 111, 1111]
+    }
+  }
 }
