@@ -79,8 +79,6 @@ pub fn decode(bytes: [u8]) -> List<Instruction> fails InvalidProgram {
 
   var instructions = List<Instruction>()
   for position in 0..bytes.size / instruction_size {
-    invariant instructions.size == position
-
     at = position * instruction_size
     instruction = from_bytes([bytes[at], bytes[at + 1], bytes[at + 2], bytes[at + 3]])
     instructions.push(instruction else fail :unknown_instruction(position))
