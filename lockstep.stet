@@ -13,8 +13,10 @@ part history, in_flight, proofs/lemmas
 import ./machine/core { Core }
 import ./machine/instructions
 import ./machine/meaning { Machine, Step, with_write, word_after }
+import ./machine/stuck { StuckBits }
 
 pub type Bit = instructions.Bit
+pub type BitValue = stuck.BitValue
 pub type Effect = core.Effect
 pub type Instruction = instructions.Instruction
 pub type InvalidProgram = instructions.InvalidProgram
@@ -63,7 +65,7 @@ pub data Report { outputs: List<Output> = [], disagreements: List<Disagreement> 
 // Returns how many times the pair went back to its checkpoint.
 pub fn Report.retries(self) -> Size { @disagreements.count(found => found.response == :retry) }
 
-// The pair has halted, trapped or made a safe stop, so an input or a flip would be lost.
+// The pair has halted, trapped or made a safe stop, so it takes no input and no change to a bit.
 pub data Stopped { status: Status }
 
 Stopped is Shown {
@@ -88,6 +90,10 @@ pub type Pair {
   inputs: Deque<u16> = Deque(),
   lead: Core = Core.new(),
   trail: Core = Core.new(),
+  stuck_in_lead: StuckBits = StuckBits.new(),
+  stuck_in_trail: StuckBits = StuckBits.new(),
+  // Kept so that a pair with none doesn't have to look for them.
+  has_stuck_bits: Bool = false,
   // The last state that both cores agreed on. Memory and the devices are always at this point.
   checkpoint: Core = Core.new(),
   queue: Deque<Proposal> = Deque(),
@@ -141,10 +147,16 @@ pub fn Pair.new(program: [u8], settings: Settings = Settings {}) -> Pair fails I
 }
 
 // Starts the program over, as in a new pair. Memory is zeroed, and unread inputs are dropped.
+// Stuck bits stay stuck.
 pub fn Pair.reset(edit self) {
   claim @is_new() and @is_valid() and @is_on_course()
 
-  self = powered_on(@program, @settings)
+  self = Pair {
+    ..powered_on(@program, @settings),
+    stuck_in_lead: @stuck_in_lead,
+    stuck_in_trail: @stuck_in_trail,
+    has_stuck_bits: @has_stuck_bits,
+  }
 }
 
 fn powered_on(take program: List<Instruction>, settings: Settings) -> Pair {
@@ -210,8 +222,51 @@ pub fn Pair.flip(edit self, side: Side, register: Register, bit: Bit) fails Stop
   }
 }
 
+// Sticks one bit of one core at a value, until it's freed or stuck again. Before each cycle that
+// runs, the bit is flipped if it has the other value.
+pub fn Pair.stick(edit self, side: Side, register: Register, bit: Bit, value: BitValue)
+    fails Stopped {
+  if @has_stopped() { fail Stopped { status: @status } }
+
+  match side {
+    :lead => @stuck_in_lead.stick(register, bit, value)
+    :trail => @stuck_in_trail.stick(register, bit, value)
+  }
+
+  @has_stuck_bits = true
+}
+
+// Frees a bit, if it's stuck, and leaves its register as it is.
+pub fn Pair.free(edit self, side: Side, register: Register, bit: Bit) fails Stopped {
+  if @has_stopped() { fail Stopped { status: @status } }
+
+  match side {
+    :lead => @stuck_in_lead.free(register, bit)
+    :trail => @stuck_in_trail.free(register, bit)
+  }
+
+  @has_stuck_bits = not (@stuck_in_lead.is_empty() and @stuck_in_trail.is_empty())
+}
+
 // Runs this many cycles, or fewer if the pair stops or has to wait for an input.
 pub fn Pair.run(edit self, cycles: Size) -> Report {
+  if not @has_stuck_bits { return @run_cycles(cycles) }
+
+  var report = Report {}
+  for _ in 0..cycles {
+    if @status != :running { break }
+    @flip_stuck_bits()
+    next = @run_cycles(1)
+    report.outputs.extend(next.outputs)
+    report.disagreements.extend(next.disagreements)
+  }
+
+  report
+}
+
+// Does the work of `run`, apart from stuck bits. Testing for those in this loop would cost every
+// pair a tenth of its speed.
+fn Pair.run_cycles(edit self, cycles: Size) -> Report {
   claim if old @status != :running { identical(self, old self) and result == Report {} }
   claim @status != :running or @cycle == old @cycle + cycles
   claim before Pair.compare(_, effect, _) {
@@ -282,6 +337,12 @@ pub fn Pair.inputs_consumed(self) -> Size { @checkpoint.inputs_read }
 
 // Returns how many instructions both cores agree that they have run.
 pub fn Pair.instructions_done(self) -> Size { @checkpoint.instructions_done }
+
+// A Flip doesn't name its bit, so one stands for all that a core has flipped at once.
+fn Pair.flip_stuck_bits(edit self) {
+  if @lead.force(@stuck_in_lead) { @unchecked_flips.push(Flip { cycle: @cycle, side: :lead }) }
+  if @trail.force(@stuck_in_trail) { @unchecked_flips.push(Flip { cycle: @cycle, side: :trail }) }
+}
 
 // Runs one cycle.
 inline fn Pair.tick(edit self, edit report: Report) {

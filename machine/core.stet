@@ -4,6 +4,7 @@ must only panic explicitly
 
 import ./instructions { Bit, Instruction, Register }
 import ./meaning { State, Step }
+import ./stuck { StuckBits }
 
 // What a core asks of the world outside it in one cycle.
 pub type Effect =
@@ -39,6 +40,13 @@ pub fn Core.flip(edit self, register: Register, bit: Bit) {
   }
 
   @set(register, @get(register) ^ (u16(1) << bit))
+}
+
+// Flips each stuck bit that has the other value, and says whether there was any.
+pub fn Core.force(edit self, stuck_bits: StuckBits) -> Bool {
+  before = @registers
+  @registers = stuck_bits.forced(before)
+  @registers != before
 }
 
 // Runs one cycle. `load` reads an address, and `input` is given the count of inputs read so far.

@@ -1,8 +1,8 @@
-// Random programs, inputs and flips, compared with the plain processor.
+// Random programs, inputs, flips and stuck bits, compared with the plain processor.
 
 import random { Rng }
 
-import ../lockstep { Bit, Instruction, Output, Pair, Register, Settings, Side, encode }
+import ../lockstep { Bit, BitValue, Instruction, Output, Pair, Register, Settings, Side, encode }
 import ./plain { Machine, PlainPair }
 
 fn random_register(edit rng: Rng) -> Register {
@@ -88,28 +88,41 @@ fn random_settings(edit rng: Rng, scale: Scale) -> Settings {
   Settings { lag, check_interval, max_retries: rng.below(4) }
 }
 
-type Action = run(Size) | feed(u16) | flip(Side, Register, Bit)
+type Action =
+  | run(Size)
+  | feed(u16)
+  | flip(Side, Register, Bit)
+  | stick(Side, Register, Bit, BitValue)
+  | free(Side, Register, Bit)
+
+// Stuck bits soon stop most pairs, so runs with flips alone get further.
+type Faults = flips | flips_and_stuck_bits
 
 // The bits are mostly the same few, so that flips sometimes cancel or hit both cores alike.
-fn random_action(edit rng: Rng, sides: [Side], scale: Scale) -> Action {
+fn random_action(edit rng: Rng, sides: [Side], scale: Scale, faults: Faults) -> Action {
   bit = Bit(rng.below(if rng.chance(0.8) { 2 } else { 16 }))
   register = if rng.chance(0.2) { Register.pc } else { random_register(edit rng) }
   match rng.below(6) {
     0 if scale == :long and rng.chance(0.7) => :run(rng.below(300))
     0 if rng.choice(sides) is some(side) => :flip(side, register, bit)
     1 | 2 => :feed(u16(rng.below(65_536)))
+    3 if faults == :flips_and_stuck_bits and rng.choice(sides) is some(side) => match rng.below(8) {
+      0 => :stick(side, register, bit, BitValue(rng.below(2)))
+      else => :free(side, register, bit)
+    }
     else => :run(rng.below(12))
   }
 }
 
 test "the pair matches the plain one cycle for cycle, with flips in both cores" (seed: u64) {
   scale = each(Scale.all)
+  faults = each(Faults.all)
   var rng = random.new(seed)
   program = random_program(edit rng, scale)
   settings = random_settings(edit rng, scale)
   var pair = Pair(encode(program), settings), plain = PlainPair(program, settings)
   for _ in 0..100 {
-    match random_action(edit rng, Side.all, scale) {
+    match random_action(edit rng, Side.all, scale, faults) {
       :run(cycles) => expect pair.run(cycles) == plain.run(cycles)
       :feed(value) => {
         pair.feed([value])
@@ -118,6 +131,14 @@ test "the pair matches the plain one cycle for cycle, with flips in both cores" 
       :flip(side, register, bit) => {
         pair.flip(side, register, bit)
         plain.flip(side, register, bit)
+      }
+      :stick(side, register, bit, value) => {
+        pair.stick(side, register, bit, value)
+        plain.stick(side, register, bit, value)
+      }
+      :free(side, register, bit) => {
+        pair.free(side, register, bit)
+        plain.free(side, register, bit)
       }
     }
 
@@ -135,7 +156,7 @@ test "the pair matches the plain one cycle for cycle, with flips in both cores" 
 
     if pair.has_stopped() {
       pair.reset()
-      plain = PlainPair(program, settings)
+      plain.reset()
     }
   }
 }
@@ -148,6 +169,7 @@ fn expect_at(pair: Pair, machine: Machine) {
 
 test "flips in just one core never change what the program does" (seed: u64, side: Side?) {
   scale = each(Scale.all)
+  faults = each(Faults.all)
   var rng = random.new(seed)
   program = random_program(edit rng, scale)
   settings = random_settings(edit rng, scale)
@@ -155,7 +177,7 @@ test "flips in just one core never change what the program does" (seed: u64, sid
   var pair = Pair(encode(program), settings), inputs = List<u16>(), outputs = List<Output>()
   for _ in 0..200 {
     if pair.has_stopped() { break }
-    match random_action(edit rng, sides, scale) {
+    match random_action(edit rng, sides, scale, faults) {
       :run(cycles) => {
         report = pair.run(cycles)
         outputs.extend(report.outputs)
@@ -169,6 +191,8 @@ test "flips in just one core never change what the program does" (seed: u64, sid
         inputs.push(value)
       }
       :flip(flipped, register, bit) => pair.flip(flipped, register, bit)
+      :stick(stuck, register, bit, value) => pair.stick(stuck, register, bit, value)
+      :free(freed, register, bit) => pair.free(freed, register, bit)
     }
   }
 

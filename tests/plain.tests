@@ -1,7 +1,8 @@
 // A slow and obvious processor to compare the package with. It shares only types with the package.
 
 import ../lockstep {
-  Bit, Disagreement, Effect, Instruction, Output, Register, Report, Settings, Side, Status,
+  Bit, BitValue, Disagreement, Effect, Instruction, Output, Register, Report, Settings, Side,
+  Status,
 }
 
 // One core with a whole memory of its own, which it writes at once.
@@ -13,6 +14,8 @@ pub data Machine {
 }
 
 pub fn Machine.get(self, register: Register) -> Int { @registers[Int(register)] }
+
+pub fn Machine.bit(self, register: Register, bit: Bit) -> Int { @get(register) / 2.pow(bit) % 2 }
 
 pub fn Machine.read(self, address: u16) -> u16 { @memory.get(address) else 0 }
 
@@ -86,6 +89,7 @@ pub data PlainPair {
   history: History = History {},
   // For each disagreement, how many instructions had been agreed on.
   disagreed_at: List<Int> = [],
+  stuck: Map<(Side, Register, Bit), BitValue> = Map(),
 }
 
 pub type History { steps: List<LeadStep> = [], agreed_steps: Int = 0, flips: List<PlainFlip> = [] }
@@ -106,6 +110,18 @@ pub fn PlainPair.flip(edit self, side: Side, register: Register, bit: Bit) {
   machine.put(register, machine.get(register) ^ 2.pow(bit))
 }
 
+pub fn PlainPair.stick(edit self, side: Side, register: Register, bit: Bit, value: BitValue) {
+  @stuck[(side, register, bit)] = value
+}
+
+pub fn PlainPair.free(edit self, side: Side, register: Register, bit: Bit) {
+  _ = @stuck.swap_remove((side, register, bit))
+}
+
+pub fn PlainPair.reset(edit self) {
+  self = PlainPair { program: @program, settings: @settings, stuck: @stuck }
+}
+
 pub fn PlainPair.run(edit self, cycles: Int) -> Report {
   var report = Report {}
   for _ in 0..cycles {
@@ -118,6 +134,11 @@ pub fn PlainPair.run(edit self, cycles: Int) -> Report {
 fn PlainPair.trail_steps(self) -> Int { max(@history.steps.size - @settings.lag, 0) }
 
 fn PlainPair.tick(edit self, edit report: Report) {
+  for (side, register, bit), value in copy @stuck {
+    machine = if side == :lead { @lead } else { @trail }
+    if machine.bit(register, bit) != value { @flip(side, register, bit) }
+  }
+
   @cycle += 1
   effect = @lead.step(@program, @inputs)
   last_compared = @history.steps.find_last_where(step => step.is_compared) else -1

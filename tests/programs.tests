@@ -5,6 +5,11 @@ import ../lockstep { Instruction, Report, encode }
 // Sends 7 to device 1 in its second cycle, and halts.
 pub fn send_seven() -> List<u8> { encode([:set(:r1, 7), :output(:r1, 1), :halt]) }
 
+// Sends twice each input to device 1.
+pub fn doubler() -> List<u8> {
+  encode([:input(:r1), :add(:r1, :r1), :output(:r1, 1), :jump(0)])
+}
+
 // Keeps the total of its inputs at address 100, and sends each new total to device 1.
 pub fn running_total() -> List<u8> {
   encode([
