@@ -103,6 +103,8 @@ pub type Pair {
   until_check: Int,
   // Oldest first. They only time a disagreement, and play no part in finding one.
   unchecked_flips: List<Flip> = [],
+  // Whether any bit has been flipped since the last reset, by a caller or by being stuck.
+  internal readonly was_flipped: Bool = false,
   // The rest is a history for the claims, and isn't built. Each step of the trailing core adds one.
   comparisons: ProofOnly<List<Comparison>> = proof_only([]),
   // The lead's steps that the trailing core has yet to repeat, whether or not they were queued.
@@ -197,6 +199,7 @@ pub fn Pair.flip(edit self, side: Side, register: Register, bit: Bit) fails Stop
     lead: @lead,
     trail: @trail,
     unchecked_flips: @unchecked_flips,
+    was_flipped: @was_flipped,
   })
 
   claim if fails {
@@ -215,7 +218,7 @@ pub fn Pair.flip(edit self, side: Side, register: Register, bit: Bit) fails Stop
 
   if @has_stopped() { fail Stopped { status: @status } }
 
-  @unchecked_flips.push(Flip { cycle: @cycle, side })
+  @record_flip(side)
   match side {
     :lead => @lead.flip(register, bit)
     :trail => @trail.flip(register, bit)
@@ -338,10 +341,23 @@ pub fn Pair.inputs_consumed(self) -> Size { @checkpoint.inputs_read }
 // Returns how many instructions both cores agree that they have run.
 pub fn Pair.instructions_done(self) -> Size { @checkpoint.instructions_done }
 
+// Says whether two pairs have the same memory, and the same registers in each core.
+internal fn Pair.holds_the_same_as(self, other: Pair) -> Bool {
+  @memory == other.memory and Register.all.all(register => {
+    @lead.get(register) == other.lead.get(register)
+      and @trail.get(register) == other.trail.get(register)
+  })
+}
+
 // A Flip doesn't name its bit, so one stands for all that a core has flipped at once.
 fn Pair.flip_stuck_bits(edit self) {
-  if @lead.force(@stuck_in_lead) { @unchecked_flips.push(Flip { cycle: @cycle, side: :lead }) }
-  if @trail.force(@stuck_in_trail) { @unchecked_flips.push(Flip { cycle: @cycle, side: :trail }) }
+  if @lead.force(@stuck_in_lead) { @record_flip(:lead) }
+  if @trail.force(@stuck_in_trail) { @record_flip(:trail) }
+}
+
+fn Pair.record_flip(edit self, side: Side) {
+  @unchecked_flips.push(Flip { cycle: @cycle, side })
+  @was_flipped = true
 }
 
 // Runs one cycle.

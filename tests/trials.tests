@@ -1,0 +1,130 @@
+// Campaigns with a list of trials, on programs that are small enough to follow by hand.
+
+import lockstep { Bit, Instruction, Register, Settings, encode }
+import lockstep/campaign {
+  Campaign, Fault, Kind, Outcome, ReferenceStillRunning, Target, TrialResult,
+}
+
+import ./programs { doubler }
+
+fn fault(kind: Kind, target: Target, register: Register, bit: Bit, cycle: Size) -> Fault {
+  Fault { cycle, target, register, bit, kind }
+}
+
+// Undisturbed, it sends 42 in cycle 5 and 100 in cycle 9, and waits at cycle 11.
+fn on_doubler(deadline: Size = 100) -> Campaign {
+  Campaign(doubler(), Settings {}, [21, 50], deadline)
+}
+
+fn on_program(program: [Instruction], inputs: [u16] = []) -> Campaign {
+  Campaign(encode(program), Settings {}, inputs, 100)
+}
+
+fn trial(campaign: Campaign, faults: List<Fault>) -> TrialResult {
+  campaign.run([faults]).trials[0]
+}
+
+// The outcome, the last cycle, the retries, and the first disagreement's cycle and delay.
+fn row(result: TrialResult) -> (Outcome, Int, Int, (Int, Int)?) {
+  found = result.first_disagreement.map(first => (Int(first.cycle), first.delay))
+  (result.outcome, result.last_cycle, result.retries, found)
+}
+
+test "a single flip is recovered, masked, latent or dormant" {
+  trials: List<List<Fault>> = [
+    [fault(:flip, :lead, :r1, 3, 1)],
+    [fault(:flip, :trail, :r1, 3, 3)],
+    [fault(:flip, :lead, :r1, 3, 0)],
+    [fault(:flip, :lead, :r5, 0, 10)],
+    [fault(:flip, :lead, :r5, 0, 11)],
+  ]
+
+  results = on_doubler().run(trials)
+  expect results.trials.map(result => result.faults) == trials
+  expect results.trials.map(row) == [
+    (:recovered, 16, 1, (5, 4)),
+    (:recovered, 16, 1, (5, 2)),
+    (:masked, 11, 0, none),
+    (:latent, 11, 0, none),
+    (:dormant, 11, 0, none),
+  ]
+}
+
+test "a stuck bit stops the pair, and a fault that's alike in both cores gets through" {
+  trials: List<List<Fault>> = [
+    [fault(:stuck_at_1, :lead, :r1, 0, 0)],
+    [fault(:stuck_at_1, :both, :r1, 0, 0)],
+    [fault(:flip, :trail, :r1, 3, 3), fault(:flip, :lead, :r1, 3, 1)],
+    [fault(:stuck_at_0, :lead, :r5, 0, 0)],
+  ]
+
+  results = on_doubler().run(trials)
+  expect results.trials.map(result => result.faults) == trials
+  expect results.trials.map(row) == [
+    (:stopped, 20, 3, (5, 5)),
+    (:wrong, 11, 0, none),
+    (:wrong, 11, 0, none),
+    (:dormant, 11, 0, none),
+  ]
+}
+
+test "a trial is late only if it's still running after the deadline's cycle" {
+  flip = fault(:flip, :lead, :r1, 3, 1)
+  expect row(trial(on_doubler(16), [flip])) == (:recovered, 16, 1, (5, 4))
+  expect row(trial(on_doubler(15), [flip])) == (:late, 15, 1, (5, 4))
+  expect row(trial(on_doubler(11), [])) == (:dormant, 11, 0, none)
+}
+
+test "a campaign is refused if its reference doesn't finish, or its program doesn't load" {
+  deadline = each(0, 10)
+  expect on_doubler(deadline) fails ReferenceStillRunning { deadline }
+  expect "{ReferenceStillRunning { deadline: 10 }}"
+    == "with no faults, the program is still running at the deadline, cycle 10"
+  expect Campaign([1], Settings {}, [], 100) fails :cut_off
+}
+
+test "faults of one cycle are made in list order" {
+  at_0 = fault(:stuck_at_0, :lead, :r5, 0, 2)
+  at_1 = fault(:stuck_at_1, :lead, :r5, 0, 2)
+  expect trial(on_doubler(), [at_1, at_0]).outcome == :dormant
+  expect trial(on_doubler(), [at_0, at_1]).outcome == :stopped
+}
+
+test "flips that cancel are masked, and one that's far in the future is never made" {
+  flip = fault(:flip, :lead, :r5, 0, 2)
+  expect trial(on_doubler(), [flip, flip]).outcome == :masked
+  expect trial(on_doubler(each(11, 1 << 56)), [Fault { ..flip, cycle: 1 << 56 }]).outcome
+    == :dormant
+}
+
+test "a fault after the reference's last cycle is made if a retry has delayed the trial" {
+  faults: List<Fault> = [fault(:flip, :lead, :r5, 0, 15), fault(:flip, :lead, :r1, 3, 1)]
+  expect row(trial(on_doubler(), faults)) == (:latent, 16, 1, (5, 4))
+}
+
+test "a wrong output outranks a safe stop and the deadline" {
+  wrong = fault(:stuck_at_1, :both, :r1, 0, 0)
+  expect row(trial(on_doubler(), [wrong, fault(:stuck_at_1, :trail, :r5, 0, 5)]))
+    == (:wrong, 27, 3, (9, 4))
+  expect row(trial(on_doubler(11), [wrong, fault(:flip, :trail, :r5, 0, 5)]))
+    == (:wrong, 11, 1, (9, 4))
+}
+
+test "a trial that finishes is wrong if its status, its inputs or its count of outputs differ" {
+  skip_one = fault(:flip, :both, :pc, 0, 0)
+  expect trial(on_program([:halt]), [skip_one]).outcome == :wrong
+  expect trial(on_program([:input(:r1), :halt], [0]), [skip_one]).outcome == :wrong
+  expect trial(on_program([:output(:r0, 1), :halt]), [skip_one]).outcome == :wrong
+  expect trial(on_program([:halt, :output(:r0, 1), :halt]), [skip_one]).outcome == :wrong
+  expect trial(on_program([:set(:r1, 0), :halt]), [skip_one]).outcome == :masked
+}
+
+test "the right value is wrong if it goes to another device" {
+  campaign = on_program([:jump(3), :output(:r0, 2), :halt, :output(:r0, 1), :halt])
+  expect trial(campaign, [fault(:flip, :both, :pc, 0, 0)]).outcome == :wrong
+}
+
+test "a word of memory that ends up different is latent" {
+  campaign = on_program([:store(:r1, :r0, each(u16(0), 65_535)), :set(:r1, 0), :halt])
+  expect trial(campaign, [fault(:flip, :both, :r1, 0, 0)]).outcome == :latent
+}
