@@ -5,8 +5,13 @@ pub module
 
 must only panic explicitly
 
+part lone_core
+
+import ./machine/core { Core }
+import ./machine/instructions
+import ./machine/stuck { StuckBits }
 import ./lockstep {
-  Bit, Disagreement, InvalidProgram, Pair, Register, Report, Settings, Side, Status,
+  Instruction, Bit, Disagreement, InvalidProgram, Pair, Register, Report, Settings, Side, Status,
 }
 
 pub type Target = lead | trail | both
@@ -29,12 +34,50 @@ pub type Outcome =
 pub data TrialResult {
   faults: List<Fault>,
   outcome: Outcome,
+  // It was wrong, or one core with no checking would have been wrong or late under the lead's
+  // faults.
+  is_dangerous: Bool,
   last_cycle: Size,
   retries: Size,
   first_disagreement: Disagreement?,
 }
 
 pub data Results { trials: List<TrialResult> }
+
+// How many trials had each outcome.
+pub data Summary {
+  wrong: Size = 0,
+  stopped: Size = 0,
+  late: Size = 0,
+  latent: Size = 0,
+  recovered: Size = 0,
+  masked: Size = 0,
+  dormant: Size = 0,
+  coverage: Coverage,
+}
+
+// A dangerous trial is covered if it was neither wrong nor late.
+pub data Coverage { covered: Size, dangerous: Size }
+
+pub fn Results.summary(self) -> Summary {
+  Summary {
+    wrong: @count(:wrong),
+    stopped: @count(:stopped),
+    late: @count(:late),
+    latent: @count(:latent),
+    recovered: @count(:recovered),
+    masked: @count(:masked),
+    dormant: @count(:dormant),
+    coverage: Coverage {
+      covered: @trials.count(trial => trial.is_dangerous and trial.outcome is not :wrong | :late),
+      dangerous: @trials.count(trial => trial.is_dangerous),
+    },
+  }
+}
+
+fn Results.count(self, outcome: Outcome) -> Size {
+  @trials.count(trial => trial.outcome == outcome)
+}
 
 // Why a campaign is refused: there's no finished run to judge its trials against.
 pub data ReferenceStillRunning { deadline: Size }
@@ -46,6 +89,8 @@ ReferenceStillRunning is Shown {
 }
 
 pub type Campaign {
+  program: List<Instruction>,
+  inputs: List<u16>,
   // A new pair that has been fed all the inputs. Each trial runs on a copy.
   start: Pair,
   deadline: Size,
@@ -62,7 +107,7 @@ pub fn Campaign.new(program: [u8], settings: Settings, inputs: [u16], deadline: 
   reference = run_pair(start, [], deadline)
   if reference.pair.status == :running { fail ReferenceStillRunning { deadline } }
   expected = reference.behavior()
-  Campaign { start, deadline, reference, expected }
+  Campaign { program: instructions.decode(program), inputs, start, deadline, reference, expected }
 }
 
 // Runs each trial, which is a list of faults in any order. Faults of one cycle go in list order.
@@ -73,9 +118,11 @@ pub fn Campaign.run(self, trials: [List<Fault>]) -> Results {
 fn Campaign.run_trial(self, faults: [Fault]) -> TrialResult {
   schedule = faults.filter(fault => fault.cycle < @deadline).sorted_by(fault => fault.cycle)
   run = run_pair(@start, schedule, @deadline)
+  outcome = @outcome(run)
   TrialResult {
     faults,
-    outcome: @outcome(run),
+    outcome,
+    is_dangerous: outcome == :wrong or @would_fail_alone(schedule),
     last_cycle: run.pair.cycle,
     retries: run.report.retries(),
     first_disagreement: run.report.disagreements.first(),
@@ -89,6 +136,11 @@ fn Campaign.outcome(self, run: Run) -> Outcome {
   if not run.pair.holds_the_same_as(@reference.pair) { return :latent }
   if not run.report.disagreements.is_empty() { return :recovered }
   if run.pair.was_flipped { :masked } else { :dormant }
+}
+
+fn Campaign.would_fail_alone(self, schedule: [Fault]) -> Bool {
+  alone = run_alone(@program, @inputs, schedule, @deadline)
+  alone.is_wrong(@expected) or alone.status == :running
 }
 
 // What a run shows to the world outside, apart from its timing. An output is a device and a value.

@@ -2,7 +2,7 @@
 
 import lockstep { Bit, Instruction, Register, Settings, encode }
 import lockstep/campaign {
-  Campaign, Fault, Kind, Outcome, ReferenceStillRunning, Target, TrialResult,
+  Campaign, Coverage, Fault, Kind, Outcome, ReferenceStillRunning, Summary, Target, TrialResult,
 }
 
 import ./programs { doubler }
@@ -48,6 +48,15 @@ test "a single flip is recovered, masked, latent or dormant" {
     (:latent, 11, 0, none),
     (:dormant, 11, 0, none),
   ]
+
+  expect results.trials.map(result => result.is_dangerous) == [true, false, false, false, false]
+  expect results.summary() == Summary {
+    recovered: 2,
+    masked: 1,
+    latent: 1,
+    dormant: 1,
+    coverage: Coverage { covered: 1, dangerous: 1 },
+  }
 }
 
 test "a stuck bit stops the pair, and a fault that's alike in both cores gets through" {
@@ -66,6 +75,10 @@ test "a stuck bit stops the pair, and a fault that's alike in both cores gets th
     (:wrong, 11, 0, none),
     (:dormant, 11, 0, none),
   ]
+
+  expect results.trials.map(result => result.is_dangerous) == [true, true, true, false]
+  expect results.summary()
+    == Summary { wrong: 2, stopped: 1, dormant: 1, coverage: Coverage { covered: 1, dangerous: 3 } }
 }
 
 test "a trial is late only if it's still running after the deadline's cycle" {
@@ -73,6 +86,37 @@ test "a trial is late only if it's still running after the deadline's cycle" {
   expect row(trial(on_doubler(16), [flip])) == (:recovered, 16, 1, (5, 4))
   expect row(trial(on_doubler(15), [flip])) == (:late, 15, 1, (5, 4))
   expect row(trial(on_doubler(11), [])) == (:dormant, 11, 0, none)
+}
+
+test "a dangerous trial that's late isn't covered, and a late one needn't be dangerous" {
+  expect on_doubler(15).run([[fault(:flip, :lead, :r1, 3, 1)]]).summary()
+    == Summary { late: 1, coverage: Coverage { covered: 0, dangerous: 1 } }
+  expect on_doubler(15).run([[fault(:flip, :trail, :r1, 3, 3)]]).summary()
+    == Summary { late: 1, coverage: Coverage { covered: 0, dangerous: 0 } }
+}
+
+test "a campaign with no trials has every count 0" {
+  expect on_doubler(11).run([]).summary()
+    == Summary { coverage: Coverage { covered: 0, dangerous: 0 } }
+}
+
+test "a trial is dangerous if one core alone would miss the deadline" {
+  // The flip makes it count down from 9 and not 1, so a core alone halts in cycle 20.
+  program = encode([:set(:r1, 1), :add_number(:r1, 65_535), :jump_if_not_equal(:r1, :r0, 1), :halt])
+  deadline = each(19, 20)
+  result = trial(Campaign(program, Settings {}, [], deadline), [fault(:flip, :lead, :r1, 3, 1)])
+  expect result.outcome == :recovered and result.is_dangerous == (deadline == 19)
+}
+
+test "a core alone gets a fault before the cycle in which it waits, and none after" {
+  expect trial(on_doubler(), [fault(:flip, :lead, :pc, 1, 8)]).is_dangerous
+  expect not trial(on_doubler(), [fault(:flip, :lead, :pc, 1, 9)]).is_dangerous
+}
+
+test "a core alone gets a fault that comes after the pair's safe stop" {
+  campaign = Campaign(doubler(), Settings { max_retries: 0 }, [21, 50], 100)
+  result = trial(campaign, [fault(:flip, :trail, :r5, 0, 0), fault(:flip, :lead, :r1, 3, 6)])
+  expect row(result) == (:stopped, 5, 0, (5, 5)) and result.is_dangerous
 }
 
 test "a campaign is refused if its reference doesn't finish, or its program doesn't load" {

@@ -1,0 +1,49 @@
+// One core with no checking, which shows what a trial's faults would have done without the pair.
+
+part of campaign
+
+// Each of its writes takes effect at once, and so does a halt, a trap or a wait.
+type LoneCore {
+  core: Core = Core.new(),
+  stuck_bits: StuckBits = StuckBits.new(),
+  memory: Box<[u16; 1 << 16]> = Box.of([0; 1 << 16]),
+  cycle: Size = 0,
+  status: Status = :running,
+  outputs: List<(u16, u16)> = [],
+}
+
+// Takes a schedule as `run_pair` does. The core stands in for the lead, and gets just its faults.
+fn run_alone(program: [Instruction], inputs: [u16], schedule: [Fault], deadline: Size) -> Behavior {
+  var lone = LoneCore {}
+  for fault in schedule {
+    lone.advance_to(fault.cycle, program, inputs)
+    if lone.status != :running { break }
+    if fault.target != :trail { lone.make(fault) }
+  }
+
+  lone.advance_to(deadline, program, inputs)
+  Behavior { outputs: lone.outputs, status: lone.status, inputs_consumed: lone.core.inputs_read }
+}
+
+fn LoneCore.make(edit self, fault: Fault) {
+  match fault.kind {
+    :flip => @core.flip(fault.register, fault.bit)
+    :stuck_at_0 => @stuck_bits.stick(fault.register, fault.bit, 0)
+    :stuck_at_1 => @stuck_bits.stick(fault.register, fault.bit, 1)
+  }
+}
+
+fn LoneCore.advance_to(edit self, cycle: Size, program: [Instruction], inputs: [u16]) {
+  while @status == :running and @cycle < cycle {
+    _ = @core.force(@stuck_bits)
+    @cycle += 1
+    match @core.step(program, address => @memory.value[address], count => inputs.get(count)) {
+      :nothing => {}
+      :store(address, value) => @memory.value[address] = value
+      :output(device, value) => @outputs.push((device, value))
+      :wait => @status = :waiting
+      :halt => @status = :halted
+      :trap => @status = :trapped
+    }
+  }
+}
