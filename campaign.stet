@@ -115,6 +115,21 @@ pub fn Campaign.run(self, trials: [List<Fault>]) -> Results {
   Results { trials: trials.map(faults => @run_trial(faults)) }
 }
 
+// Tries each single fault of one kind, by cycle, then register, then bit. The cycles go from 0 to
+// the reference's last minus one.
+pub fn Campaign.sweep(self, target: Target, kind: Kind) -> Results {
+  var trials = List<TrialResult>()
+  for cycle in 0..@reference.pair.cycle {
+    for register in Register.all {
+      for bit in 0..16 {
+        trials.push(@run_trial([Fault { cycle, target, register, bit: Bit(bit), kind }]))
+      }
+    }
+  }
+
+  Results { trials }
+}
+
 fn Campaign.run_trial(self, faults: [Fault]) -> TrialResult {
   schedule = faults.filter(fault => fault.cycle < @deadline).sorted_by(fault => fault.cycle)
   run = run_pair(@start, schedule, @deadline)

@@ -1,4 +1,4 @@
-// Campaigns with a list of trials, on programs that are small enough to follow by hand.
+// Campaigns on programs that are small enough to follow by hand.
 
 import lockstep { Bit, Instruction, Register, Settings, encode }
 import lockstep/campaign {
@@ -171,4 +171,18 @@ test "the right value is wrong if it goes to another device" {
 test "a word of memory that ends up different is latent" {
   campaign = on_program([:store(:r1, :r0, each(u16(0), 65_535)), :set(:r1, 0), :halt])
   expect trial(campaign, [fault(:flip, :both, :r1, 0, 0)]).outcome == :latent
+}
+
+test "a sweep is the list of every single fault, by cycle, then register, then bit" {
+  target = each(Target.all)
+  kind = each(Kind.all)
+  campaign = on_program([:output(:r1, 1), :halt])
+  registers: List<Register> = [:r0, :r1, :r2, :r3, :r4, :r5, :r6, :pc]
+
+  // The reference halts in cycle 4.
+  trials = List.filled_by(4 * 8 * 16, at => {
+    List.filled(1, fault(kind, target, registers[at / 16 % 8], Bit(at % 16), at / 128))
+  })
+
+  expect campaign.sweep(target, kind) == campaign.run(trials)
 }
