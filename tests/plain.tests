@@ -23,6 +23,10 @@ fn Machine.put(edit self, register: Register, value: Int) {
   @registers[Int(register)] = value.floor_mod(65_536)
 }
 
+pub fn Machine.flip(edit self, register: Register, bit: Bit) {
+  @put(register, @get(register) ^ 2.pow(bit))
+}
+
 // `inputs` has every input from the first on.
 pub fn Machine.step(edit self, program: [Instruction], inputs: [u16]) -> Effect {
   if @get(:pc) >= program.size { return :trap }
@@ -107,7 +111,7 @@ pub fn PlainPair.flip(edit self, side: Side, register: Register, bit: Bit) {
   steps_before = if side == :lead { @history.steps.size } else { @trail_steps() }
   @history.flips.push(PlainFlip { cycle: @cycle, steps_before })
   edit machine = if side == :lead { @lead } else { @trail }
-  machine.put(register, machine.get(register) ^ 2.pow(bit))
+  machine.flip(register, bit)
 }
 
 pub fn PlainPair.stick(edit self, side: Side, register: Register, bit: Bit, value: BitValue) {

@@ -5,7 +5,7 @@ import random { Rng }
 import ../lockstep { Bit, BitValue, Instruction, Output, Pair, Register, Settings, Side, encode }
 import ./plain { Machine, PlainPair }
 
-fn random_register(edit rng: Rng) -> Register {
+pub fn random_register(edit rng: Rng) -> Register {
   if rng.below(24) == 0 {
     :pc
   } else {
@@ -46,9 +46,9 @@ fn random_instruction(edit rng: Rng, size: Int) -> Instruction {
 }
 
 // On the long scale, the queue gets hundreds of entries deep.
-type Scale = short | long
+pub type Scale = short | long
 
-fn random_program(edit rng: Rng, scale: Scale) -> List<Instruction> {
+pub fn random_program(edit rng: Rng, scale: Scale) -> List<Instruction> {
   match scale {
     :short => tangled_program(edit rng)
     :long => storing_loop(edit rng)
@@ -82,7 +82,7 @@ fn storing_loop(edit rng: Rng) -> List<Instruction> {
   program + [Instruction.jump(0)]
 }
 
-fn random_settings(edit rng: Rng, scale: Scale) -> Settings {
+pub fn random_settings(edit rng: Rng, scale: Scale) -> Settings {
   lag = if scale == :short { rng.between(1, 6) } else { rng.between(7, 300) }
   check_interval = rng.between(1, if scale == :long and rng.chance(0.5) { 300 } else { 12 })
   Settings { lag, check_interval, max_retries: rng.below(4) }
