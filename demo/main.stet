@@ -1,16 +1,18 @@
-// Three experiments on the controller of an infusion pump: one flip, every flip, and a bit that
-// keeps flipping.
+// Three experiments on the controller of an infusion pump: one flip, campaigns of every single
+// fault, and a stuck bit.
 
-import lockstep { Bit, Output, Pair, Register, Report, Side }
+import lockstep { Pair, Report, Settings }
+import lockstep/campaign { Campaign, Results }
 
 const motor: u16 = 1
 const alarm: u16 = 2
 const requests: List<u16> = [20, 35, 30, 25]
+const deadline = 200
 
 // Delivers each dose that's requested, until one would take the total past 100. Then it sends the
 // total to the alarm, and halts. The total is kept at address 0.
-fn new_pump() -> Pair {
-  program = lockstep.encode([
+fn pump_program() -> List<u8> {
+  lockstep.encode([
     :set(:r3, 100),
     :input(:r1),  // Position 1.
     :load(:r2, :r0, 0),
@@ -24,8 +26,10 @@ fn new_pump() -> Pair {
     :output(:r2, alarm),  // Position 10.
     :halt,
   ])
+}
 
-  var pump = Pair(program)
+fn new_pump() -> Pair {
+  var pump = Pair(pump_program())
   pump.feed(requests)
   pump
 }
@@ -48,60 +52,40 @@ fn one_flip() {
   var pump = new_pump()
   print_report(pump.run(2))
   pump.flip(:lead, :r1, 6)
-  print_report(pump.run(1000))
+  print_report(pump.run(deadline))
 }
 
-fn sent(outputs: [Output]) -> List<(u16, u16)> {
-  outputs.map(output => (output.device, output.value))
+fn pump_campaign(settings: Settings = Settings {}) -> Campaign {
+  Campaign(pump_program(), settings, requests, deadline)
 }
 
-data Tally { flips: Int = 0, found: Int = 0, longest_delay: Int = 0, wrong_runs: Int = 0 }
-
-// Flips each bit of one register, in each core, before each cycle of the run.
-fn try_register(register: Register) -> Tally {
-  var undisturbed = new_pump(), tally = Tally {}
-  expected = sent(undisturbed.run(1000).outputs)
-  for cycle in 0..undisturbed.cycle {
-    for side in Side.all {
-      for bit in 0..16 {
-        var pump = new_pump()
-        before = pump.run(cycle)
-        pump.flip(side, register, Bit(bit))
-        after = pump.run(1000)
-
-        tally.flips += 1
-        tally.wrong_runs += Int(sent(before.outputs + after.outputs) != expected)
-        for found in after.disagreements {
-          tally.found += 1
-          tally.longest_delay = max(tally.longest_delay, found.delay)
-        }
-      }
-    }
-  }
-
-  tally
+fn print_summary(title: Str, results: Results) {
+  summary = results.summary()
+  Console.print("  {title}: covers {summary.coverage.covered} of {summary.coverage.dangerous}")
+  Console.print(
+    "    {summary.wrong} wrong, {summary.stopped} stopped, {summary.late} late, {summary.latent} latent, {summary.recovered} recovered, {summary.masked} masked, {summary.dormant} dormant"
+  )
 }
 
-fn every_flip() {
-  Console.print("Every single flip, each in a run of its own:")
-  for register in Register.all {
-    tally = try_register(register)
-    Console.print(
-      "  {register}: {tally.found} of {tally.flips} found, longest delay {tally.longest_delay}, {tally.wrong_runs} wrong runs"
-    )
-  }
+fn every_fault() {
+  Console.print("Every single fault, each in a trial of its own, and the dangerous ones covered:")
+  pump = pump_campaign()
+  print_summary("flips in the lead", pump.sweep(:lead, :flip))
+  print_summary("flips in the trailing core", pump.sweep(:trail, :flip))
+  print_summary("flips in both", pump.sweep(:both, :flip))
+  print_summary(
+    "flips in both, compared in every cycle",
+    pump_campaign(Settings { check_interval: 1 }).sweep(:both, :flip),
+  )
+
+  print_summary("bits of the lead stuck at 1", pump.sweep(:lead, :stuck_at_1))
 }
 
-fn recurring_flip() {
-  Console.print("A bit in the trailing core that flips again after each retry:")
+fn stuck_bit() {
+  Console.print("A bit in the trailing core that's stuck at 1:")
   var pump = new_pump()
-  pump.flip(:trail, :r0, 0)
-  while pump.status == :running {
-    report = pump.run(1)
-    print_report(report)
-    if report.retries() > 0 { pump.flip(:trail, :r0, 0) }
-  }
-
+  pump.stick(:trail, :r0, 0, 1)
+  print_report(pump.run(deadline))
   Console.print("  status: {pump.status}, inputs consumed: {pump.inputs_consumed()}")
   pump.reset()
   Console.print("  status after reset: {pump.status}")
@@ -109,6 +93,6 @@ fn recurring_flip() {
 
 fn main() {
   one_flip()
-  every_flip()
-  recurring_flip()
+  every_fault()
+  stuck_bit()
 }

@@ -1,6 +1,6 @@
 import system { FakeLog, FakeStdout }
 
-test "the pump gives the right doses under every single flip, and stops under a recurring one" {
+test "the pump gives the right doses under every single flip in one core, and stops on a stuck bit" {
   var stdout = FakeStdout.new()
   code = with Console = edit stdout, Log = FakeLog.new() { main() }
   expect code == 0
@@ -8,6 +8,18 @@ test "the pump gives the right doses under every single flip, and stops under a 
   printed = stdout.out.utf8_lossy()
   expect printed.contains("cycle 10: lead store(0, 84), trail store(0, 20), delay 8, retry\n")
   expect printed.contains("cycle 21: motor gets 20\n") and printed.contains("alarm gets 85\n")
-  expect printed.count(", 0 wrong runs\n") == 8
+  expect printed.contains("""
+      flips in the lead: covers 1745 of 1745
+        0 wrong, 0 stopped, 0 late, 254 latent, 3888 recovered, 594 masked, 0 dormant
+      flips in the trailing core: covers 0 of 0
+        0 wrong, 0 stopped, 0 late, 0 latent, 4016 recovered, 720 masked, 0 dormant
+      flips in both: covers 1369 of 1745
+        376 wrong, 0 stopped, 0 late, 1170 latent, 2794 recovered, 396 masked, 0 dormant
+      flips in both, compared in every cycle: covers 1729 of 1745
+        16 wrong, 0 stopped, 0 late, 48 latent, 4608 recovered, 64 masked, 0 dormant
+      bits of the lead stuck at 1: covers 2333 of 2333
+        0 wrong, 4217 stopped, 0 late, 222 latent, 0 recovered, 13 masked, 284 dormant
+    """)
+
   expect printed.ends_with("status: safe_stop, inputs consumed: 0\n  status after reset: running\n")
 }
