@@ -97,6 +97,7 @@ pub type Campaign {
   reference: Run,
   expected: Behavior,
 }
+  claim @start.cycle == 0
 
 // Makes the reference run, for a byte program, all of its inputs and a deadline in cycles.
 pub fn Campaign.new(program: [u8], settings: Settings, inputs: [u16], deadline: Size) -> Campaign
@@ -171,10 +172,19 @@ fn Behavior.is_wrong(self, expected: Behavior) -> Bool {
 // A pair, and all that it has reported.
 type Run { pair: Pair, report: Report = Report {} }
 
-// The schedule is in order of cycle, and ends before the deadline.
+// Whether the faults are in order of cycle, and all before the deadline.
+spec fn is_schedule(faults: [Fault], deadline: Int) -> Bool {
+  (every at in 1..faults.size { faults[at - 1].cycle <= faults[at].cycle })
+    and every fault in faults { fault.cycle < deadline }
+}
+
 fn run_pair(start: Pair, schedule: [Fault], deadline: Size) -> Run {
+  proved require start.cycle == 0 and is_schedule(schedule, deadline)
+
   var run = Run { pair: start }
-  for fault in schedule {
+  for at, fault in schedule {
+    invariant run.pair.cycle <= (schedule.get(at)?.cycle else deadline)
+
     run.advance_to(fault.cycle)
     if run.pair.status != :running { break }
     if fault.target != :trail { run.make(fault, :lead) }
@@ -186,6 +196,9 @@ fn run_pair(start: Pair, schedule: [Fault], deadline: Size) -> Run {
 }
 
 fn Run.advance_to(edit self, cycle: Size) {
+  proved require @pair.cycle <= cycle
+  claim @pair.cycle <= cycle
+
   next = @pair.run(cycle - @pair.cycle)
   @report.outputs.extend(next.outputs)
   @report.disagreements.extend(next.disagreements)

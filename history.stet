@@ -107,6 +107,36 @@ spec fn are_timed_from(disagreements: [Disagreement], flips: [Flip]) -> Bool {
   }
 }
 
+spec fn Pair.stuck_in(self, side: Side) -> StuckBits {
+  if side == :lead { @stuck_in_lead } else { @stuck_in_trail }
+}
+
+// The value that a bit is stuck at, if it is.
+spec fn Pair.stuck_value(self, side: Side, register: Register, bit: Bit) -> BitValue? {
+  @stuck_in(side).value(register, bit)
+}
+
+spec fn Pair.stuck_bits_hold(self) -> Bool {
+  every side: Side, register: Register, bit: Bit {
+    if @stuck_value(side, register, bit) is some(value) {
+      bit_of(@register(side, register), bit) == value
+    }
+  }
+}
+
+// Whether a run that starts here can have this flip: it's already made, or a stuck bit can make it.
+spec fn Pair.accounts_for(self, flip: Flip) -> Bool {
+  @unchecked_flips.has(flip) or (flip.cycle >= @cycle and not @stuck_in(flip.side).is_empty())
+}
+
+// Whether each delay is the time since such a flip.
+spec fn Pair.accounts_for_delays(self, disagreements: [Disagreement]) -> Bool {
+  every found in disagreements {
+    (any flip in @unchecked_flips { found.delay == found.cycle - flip.cycle })
+      or (@has_stuck_bits and found.cycle - found.delay >= @cycle)
+  }
+}
+
 // The inputs that are kept are the ones that were fed, from the checkpoint on.
 spec fn Pair.inputs_are_recorded(self) -> Bool {
   @fed.size == @checkpoint.inputs_read + @inputs.size
@@ -147,6 +177,7 @@ spec fn Pair.is_new(self) -> Bool {
     and @queue.is_empty()
     and @unchecked_flips.is_empty()
     and @comparisons.is_empty()
+    and not @was_flipped
     and @fed.is_empty()
     and @instructions_done() == 0
     and @inputs_consumed() == 0
@@ -175,16 +206,21 @@ spec fn Pair.flips_are_in(self, side: Side) -> Bool {
 
 spec fn Pair.has_an_unflipped_core(self) -> Bool { @flips_are_in(:lead) or @flips_are_in(:trail) }
 
-// Whether it's on course, and one core is left to show up the other's flips.
+// Whether those flips are in this core, and so is each stuck bit.
+spec fn Pair.faults_are_in(self, side: Side) -> Bool {
+  @flips_are_in(side) and @stuck_in(if side == :lead { :trail } else { :lead }).is_empty()
+}
+
+// Whether it's on course, and one core is left to show up the other's faults.
 spec fn Pair.is_protected(self) -> Bool {
-  @is_valid() and @is_on_course() and @has_an_unflipped_core()
+  @is_valid() and @is_on_course() and (@faults_are_in(:lead) or @faults_are_in(:trail))
 }
 
 // What proved.stet keeps track of, from one call to the next.
-internal spec fn Pair.has_run(self, flipped: Side, inputs: [u16], outputs: [Output]) -> Bool {
+internal spec fn Pair.has_run(self, faulty: Side, inputs: [u16], outputs: [Output]) -> Bool {
   @is_valid()
     and @is_on_course()
-    and @flips_are_in(flipped)
+    and @faults_are_in(faulty)
     and @fed == inputs
     and agreed_outputs(@comparisons) == outputs
 }

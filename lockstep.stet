@@ -13,7 +13,7 @@ part history, in_flight, proofs/lemmas
 import ./machine/core { Core }
 import ./machine/instructions
 import ./machine/meaning { Machine, Step, with_write, word_after }
-import ./machine/stuck { StuckBits }
+import ./machine/stuck { StuckBits, bit_of }
 
 pub type Bit = instructions.Bit
 pub type BitValue = stuck.BitValue
@@ -115,12 +115,17 @@ pub type Pair {
   claim @retries_without_progress <= @settings.max_retries
   claim @checkpoint.instructions_done <= @trail.instructions_done
   claim 0 <= @trail.inputs_read - @checkpoint.inputs_read <= @inputs.size
+  claim @has_stuck_bits == not (@stuck_in_lead.is_empty() and @stuck_in_trail.is_empty())
+  // Stuck bits outlast retries and resets.
+  claim every pub method except [stick, free] {
+    @stuck_in_lead == old @stuck_in_lead and @stuck_in_trail == old @stuck_in_trail
+  }
   claim every pub method { @program == old @program and @settings == old @settings }
   // Memory, the retries and the queue always follow from the pair's history.
   claim every pub method {
     if (old self).is_valid() { @is_valid() }
   }
-  // Flips in one core at a time never change what the program does.
+  // Faults in one core at a time never change what the program does.
   claim every pub method {
     if (old self).is_protected() { @is_on_course() }
   }
@@ -138,7 +143,10 @@ pub fn Pair.new(program: [u8], settings: Settings = Settings {}) -> Pair fails I
     result.is_new() and result.is_valid() and result.is_on_course() and result.settings == settings
   }
 
-  claim if succeeds { instructions.spells(program, result.program) }
+  claim if succeeds {
+    instructions.spells(program, result.program) and not result.has_stuck_bits
+  }
+
   claim every source: List<Instruction> {
     if instructions.spells(program, source) and source.size <= 65_536 {
       succeeds and result.program == source
@@ -229,6 +237,22 @@ pub fn Pair.flip(edit self, side: Side, register: Register, bit: Bit) fails Stop
 // runs, the bit is flipped if it has the other value.
 pub fn Pair.stick(edit self, side: Side, register: Register, bit: Bit, value: BitValue)
     fails Stopped {
+  claim fails == (old self).has_stopped()
+  claim if fails { identical(self, old self) }
+  claim identical(self, Pair {
+    ..old self,
+    stuck_in_lead: @stuck_in_lead,
+    stuck_in_trail: @stuck_in_trail,
+    has_stuck_bits: @has_stuck_bits,
+  })
+
+  claim every core: Side { core == side or @stuck_in(core) == (old self).stuck_in(core) }
+  claim every other: Register, place: Bit {
+    is_hit = succeeds and other == register and place == bit
+    @stuck_value(side, other, place)
+      == if is_hit { value } else { (old self).stuck_value(side, other, place) }
+  }
+
   if @has_stopped() { fail Stopped { status: @status } }
 
   match side {
@@ -241,6 +265,23 @@ pub fn Pair.stick(edit self, side: Side, register: Register, bit: Bit, value: Bi
 
 // Frees a bit, if it's stuck, and leaves its register as it is.
 pub fn Pair.free(edit self, side: Side, register: Register, bit: Bit) fails Stopped {
+  claim fails == (old self).has_stopped()
+  claim if fails { identical(self, old self) }
+  claim identical(self, Pair {
+    ..old self,
+    stuck_in_lead: @stuck_in_lead,
+    stuck_in_trail: @stuck_in_trail,
+    has_stuck_bits: @has_stuck_bits,
+  })
+
+  claim every core: Side { core == side or @stuck_in(core) == (old self).stuck_in(core) }
+  claim if (old self).stuck_in(side).is_empty() { @stuck_in(side).is_empty() }
+  claim every other: Register, place: Bit {
+    is_hit = succeeds and other == register and place == bit
+    @stuck_value(side, other, place)
+      == if is_hit { none } else { (old self).stuck_value(side, other, place) }
+  }
+
   if @has_stopped() { fail Stopped { status: @status } }
 
   match side {
@@ -253,10 +294,51 @@ pub fn Pair.free(edit self, side: Side, register: Register, bit: Bit) fails Stop
 
 // Runs this many cycles, or fewer if the pair stops or has to wait for an input.
 pub fn Pair.run(edit self, cycles: Size) -> Report {
+  claim if old @status != :running { identical(self, old self) and result == Report {} }
+  claim @status != :running or @cycle == old @cycle + cycles
+  claim @cycle <= old @cycle + cycles
+
+  // Each cycle starts with every stuck bit at its value.
+  claim before Pair.run_cycles(pair, count) {
+    not pair.has_stuck_bits or (count == 1 and pair.stuck_bits_hold())
+  }
+
+  // The report has each output that both cores produced in this call, once, and no other.
+  claim agreed_outputs(@comparisons) == agreed_outputs(old @comparisons) + result.outputs
+
+  // It has each disagreement too, and says which one was a safe stop.
+  claim if (old self).is_valid() { @has_reported(old self, result.disagreements) }
+
+  // The cores never disagree unless a recent flip can explain it.
+  claim if (old self).is_valid() { are_prompt(result.disagreements, @settings) }
+  claim (old self).accounts_for_delays(result.disagreements)
+  claim before false_alarm() { not (old self).is_valid() }
+
+  // The checkpoint never goes back, and each output takes it past another instruction.
+  claim @instructions_done() >= (old self).instructions_done() + result.outputs.size
+
+  // Inputs leave from the front, and just as many are counted as consumed.
+  claim @inputs_consumed() >= (old self).inputs_consumed()
+  claim has_consumed(old @inputs, @inputs, @inputs_consumed() - (old self).inputs_consumed())
+
+  // It makes up no input, and no flip but those of stuck bits.
+  claim @fed == old @fed
+  claim every flip in @unchecked_flips { (old self).accounts_for(flip) }
+
   if not @has_stuck_bits { return @run_cycles(cycles) }
 
   var report = Report {}
-  for _ in 0..cycles {
+  for done in 0..cycles {
+    invariant @status != :running or @cycle == old @cycle + done
+    invariant @cycle <= old @cycle + done
+    invariant if (old self).is_valid() { @is_valid() }
+    invariant agreed_outputs(@comparisons) == agreed_outputs(old @comparisons) + report.outputs
+    invariant if (old self).is_valid() { @has_reported(old self, report.disagreements) }
+    invariant if (old self).is_valid() { are_prompt(report.disagreements, @settings) }
+    invariant (old self).accounts_for_delays(report.disagreements)
+    invariant every flip in @unchecked_flips { (old self).accounts_for(flip) }
+    invariant if (old self).is_protected() { @is_on_course() }
+
     if @status != :running { break }
     @flip_stuck_bits()
     next = @run_cycles(1)
@@ -270,31 +352,23 @@ pub fn Pair.run(edit self, cycles: Size) -> Report {
 // Does the work of `run`, apart from stuck bits. Testing for those in this loop would cost every
 // pair a tenth of its speed.
 fn Pair.run_cycles(edit self, cycles: Size) -> Report {
+  claim if (old self).is_valid() { @is_valid() }
+  claim if (old self).is_protected() { @is_on_course() }
   claim if old @status != :running { identical(self, old self) and result == Report {} }
   claim @status != :running or @cycle == old @cycle + cycles
+  claim old @cycle <= @cycle <= old @cycle + cycles
   claim before Pair.compare(_, effect, _) {
     last Pair.step_trail returned produced and effect == produced
   }
 
-  // The report has each output that both cores produced in this call, once, and no other.
   claim agreed_outputs(@comparisons) == agreed_outputs(old @comparisons) + result.outputs
-
-  // It has each disagreement too, and says which one was a safe stop.
   claim if (old self).is_valid() { @has_reported(old self, result.disagreements) }
-
-  // The cores never disagree unless a recent flip can explain it.
   claim if (old self).is_valid() { are_prompt(result.disagreements, @settings) }
   claim are_timed_from(result.disagreements, old @unchecked_flips)
   claim before false_alarm() { not (old self).is_valid() }
-
-  // The checkpoint never goes back, and each output takes it past another instruction.
   claim @instructions_done() >= (old self).instructions_done() + result.outputs.size
-
-  // Inputs leave from the front, and just as many as are counted as consumed.
   claim @inputs_consumed() >= (old self).inputs_consumed()
   claim has_consumed(old @inputs, @inputs, @inputs_consumed() - (old self).inputs_consumed())
-
-  // It makes up no input and no flip.
   claim @fed == old @fed
   claim every flip in @unchecked_flips { (old @unchecked_flips).has(flip) }
 
@@ -351,6 +425,32 @@ internal fn Pair.holds_the_same_as(self, other: Pair) -> Bool {
 
 // A Flip doesn't name its bit, so one stands for all that a core has flipped at once.
 fn Pair.flip_stuck_bits(edit self) {
+  claim identical(self, Pair {
+    ..old self,
+    lead: @lead,
+    trail: @trail,
+    unchecked_flips: @unchecked_flips,
+    was_flipped: @was_flipped,
+  })
+
+  // Each stuck bit gets its value, and no other bit changes.
+  claim every side: Side, register: Register, bit: Bit {
+    bit_of(@register(side, register), bit)
+      == (@stuck_value(side, register, bit) else bit_of((old self).register(side, register), bit))
+  }
+
+  // A flip is recorded for each core that changed, and for no other.
+  claim every flip: Flip {
+    has_changed = if flip.side == :lead { @lead != old @lead } else { @trail != old @trail }
+    @unchecked_flips.has(flip)
+      == ((old @unchecked_flips).has(flip) or (flip.cycle == @cycle and has_changed))
+  }
+
+  claim @was_flipped == (old @was_flipped or @lead != old @lead or @trail != old @trail)
+  claim every flip in @unchecked_flips { (old self).accounts_for(flip) }
+  claim if (old self).is_valid() and @status == :running { @is_valid() }
+  claim if (old self).is_protected() and @status == :running { @is_protected() }
+
   if @lead.force(@stuck_in_lead) { @record_flip(:lead) }
   if @trail.force(@stuck_in_trail) { @record_flip(:trail) }
 }

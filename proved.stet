@@ -2,16 +2,22 @@
 // its proof, and the package's users can't import it.
 
 import ./lockstep {
-  Bit, Effect, Instruction, InvalidProgram, Output, Pair, Register, Settings, Side,
+  Bit, BitValue, Effect, Instruction, InvalidProgram, Output, Pair, Register, Settings, Side,
 }
 import ./machine/meaning { undisturbed, word_after }
 
-pub type Action = run(Size) | feed(List<u16>) | flip(Register, Bit) | reset
+pub type Action =
+  | run(Size)
+  | feed(List<u16>)
+  | flip(Register, Bit)
+  | stick(Register, Bit, BitValue)
+  | free(Register, Bit)
+  | reset
 
 // A pair, and all that it has accepted and reported since its last reset.
 pub data Trial { pair: Pair, inputs: List<u16> = [], outputs: List<Output> = [] }
 
-// Makes any calls on a new pair, with every flip in the same core.
+// Makes any calls on a new pair, with every flip and stuck bit in the same core.
 pub fn flip_one_core(
   program: [Instruction],
   settings: Settings,
@@ -46,6 +52,8 @@ fn Trial.take_action(edit self, action: Action, side: Side) {
       @inputs.extend(values)
     }
     :flip(register, bit) => @pair.flip(side, register, bit) catch _ {}
+    :stick(register, bit, value) => @pair.stick(side, register, bit, value) catch _ {}
+    :free(register, bit) => @pair.free(side, register, bit) catch _ {}
     :reset => {
       @pair.reset()
       @inputs.clear()

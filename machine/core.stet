@@ -4,7 +4,7 @@ must only panic explicitly
 
 import ./instructions { Bit, Instruction, Register }
 import ./meaning { State, Step }
-import ./stuck { StuckBits }
+import ./stuck { StuckBits, bit_of }
 
 // What a core asks of the world outside it in one cycle.
 pub type Effect =
@@ -44,6 +44,14 @@ pub fn Core.flip(edit self, register: Register, bit: Bit) {
 
 // Flips each stuck bit that has the other value, and says whether there was any.
 pub fn Core.force(edit self, stuck_bits: StuckBits) -> Bool {
+  claim @inputs_read == old @inputs_read and @instructions_done == old @instructions_done
+  claim result == (self != old self)
+  claim if stuck_bits.is_empty() { not result }
+  claim every register: Register, bit: Bit {
+    bit_of(@get(register), bit)
+      == (stuck_bits.value(register, bit) else bit_of((old self).get(register), bit))
+  }
+
   before = @registers
   @registers = stuck_bits.forced(before)
   @registers != before
