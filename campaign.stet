@@ -5,13 +5,15 @@ pub module
 
 must only panic explicitly
 
-part lone_core
+part lone_core, proofs/never_wrong
 
 import ./machine/core { Core }
 import ./machine/instructions
+import ./machine/meaning { undisturbed }
 import ./machine/stuck { StuckBits }
 import ./lockstep {
-  Instruction, Bit, Disagreement, InvalidProgram, Pair, Register, Report, Settings, Side, Status,
+  Bit, Disagreement, Effect, Instruction, InvalidProgram, Output, Pair, Register, Report, Settings,
+  Side, Status,
 }
 
 pub type Target = lead | trail | both
@@ -98,6 +100,10 @@ pub type Campaign {
   expected: Behavior,
 }
   claim @start.cycle == 0
+    and @start.has_run(:lead, @inputs, [])
+    and @start.has_run(:trail, @inputs, [])
+  claim @expected.status is :waiting | :halted | :trapped
+  claim @expected.is_undisturbed(@start.source(), @inputs, @reference.pair.instructions_done())
 
 // Makes the reference run, for a byte program, all of its inputs and a deadline in cycles.
 pub fn Campaign.new(program: [u8], settings: Settings, inputs: [u16], deadline: Size) -> Campaign
@@ -105,20 +111,29 @@ pub fn Campaign.new(program: [u8], settings: Settings, inputs: [u16], deadline: 
   var start = Pair(program, settings)
   start.feed(inputs) catch _ { panic("a new pair had stopped") }
 
-  reference = run_pair(start, [], deadline)
+  var reference = Run { pair: start }
+  reference.advance_to(deadline)
   if reference.pair.status == :running { fail ReferenceStillRunning { deadline } }
   expected = reference.behavior()
+  proof shows_no_fault(reference, :lead, inputs, expected)
   Campaign { program: instructions.decode(program), inputs, start, deadline, reference, expected }
 }
 
 // Runs each trial, which is a list of faults in any order. Faults of one cycle go in list order.
 pub fn Campaign.run(self, trials: [List<Fault>]) -> Results {
+  claim result.trials.size == trials.size
+  claim every at in 0..trials.size { result.trials[at].is_sound_for(trials[at]) }
+
   Results { trials: trials.map(faults => @run_trial(faults)) }
 }
 
 // Tries each single fault of one kind, by cycle, then register, then bit. The cycles go from 0 to
 // the reference's last minus one.
 pub fn Campaign.sweep(self, target: Target, kind: Kind) -> Results {
+  claim if target != :both {
+    every trial in result.trials { trial.outcome != :wrong }
+  }
+
   var trials = List<TrialResult>()
   for cycle in 0..@reference.pair.cycle {
     for register in Register.all {
@@ -131,7 +146,20 @@ pub fn Campaign.sweep(self, target: Target, kind: Kind) -> Results {
   Results { trials }
 }
 
+// It names these faults, and it isn't wrong if they're all in one core.
+spec fn TrialResult.is_sound_for(self, faults: [Fault]) -> Bool {
+  @faults == faults and if are_in(faults, :lead) or are_in(faults, :trail) { @outcome != :wrong }
+}
+
+spec fn are_in(faults: [Fault], side: Side) -> Bool {
+  every fault in faults {
+    fault.target == if side == :lead { Target.lead } else { :trail }
+  }
+}
+
 fn Campaign.run_trial(self, faults: [Fault]) -> TrialResult {
+  claim result.is_sound_for(faults)
+
   schedule = faults.filter(fault => fault.cycle < @deadline).sorted_by(fault => fault.cycle)
   run = run_pair(@start, schedule, @deadline)
   outcome = @outcome(run)
@@ -146,7 +174,25 @@ fn Campaign.run_trial(self, faults: [Fault]) -> TrialResult {
 }
 
 fn Campaign.outcome(self, run: Run) -> Outcome {
-  if run.behavior().is_wrong(@expected) { return :wrong }
+  spec side = if run.has_run(:lead, @inputs) { Side.lead } else { :trail }
+  spec is_protected = run.has_run(side, @inputs) and run.pair.source() == @start.source()
+
+  claim if is_protected { result != :wrong }
+
+  behavior = run.behavior()
+  proof if is_protected {
+    shows_no_fault(run, side, @inputs, behavior)
+    is_not_wrong(
+      @start.source(),
+      @inputs,
+      behavior,
+      run.pair.instructions_done(),
+      @expected,
+      @reference.pair.instructions_done(),
+    )
+  }
+
+  if behavior.is_wrong(@expected) { return :wrong }
   if run.pair.status == :safe_stop { return :stopped }
   if run.pair.status == :running { return :late }
   if not run.pair.holds_the_same_as(@reference.pair) { return :latent }
@@ -172,6 +218,11 @@ fn Behavior.is_wrong(self, expected: Behavior) -> Bool {
 // A pair, and all that it has reported.
 type Run { pair: Pair, report: Report = Report {} }
 
+// Whether it has been fed these inputs, has had faults in no other core, and has kept each output.
+spec fn Run.has_run(self, faulty: Side, inputs: [u16]) -> Bool {
+  @pair.has_run(faulty, inputs, @report.outputs)
+}
+
 // Whether the faults are in order of cycle, and all before the deadline.
 spec fn is_schedule(faults: [Fault], deadline: Int) -> Bool {
   (every at in 1..faults.size { faults[at - 1].cycle <= faults[at].cycle })
@@ -180,10 +231,18 @@ spec fn is_schedule(faults: [Fault], deadline: Int) -> Bool {
 
 fn run_pair(start: Pair, schedule: [Fault], deadline: Size) -> Run {
   proved require start.cycle == 0 and is_schedule(schedule, deadline)
+  claim result.pair.source() == start.source()
+  claim every side: Side, inputs: List<u16> {
+    if start.has_run(side, inputs, []) and are_in(schedule, side) { result.has_run(side, inputs) }
+  }
 
   var run = Run { pair: start }
   for at, fault in schedule {
     invariant run.pair.cycle <= (schedule.get(at)?.cycle else deadline)
+    invariant run.pair.source() == start.source()
+    invariant every side: Side, inputs: List<u16> {
+      if start.has_run(side, inputs, []) and are_in(schedule, side) { run.has_run(side, inputs) }
+    }
 
     run.advance_to(fault.cycle)
     if run.pair.status != :running { break }
@@ -197,7 +256,12 @@ fn run_pair(start: Pair, schedule: [Fault], deadline: Size) -> Run {
 
 fn Run.advance_to(edit self, cycle: Size) {
   proved require @pair.cycle <= cycle
-  claim @pair.cycle <= cycle
+  claim @pair.cycle <= cycle and @pair.source() == (old @pair).source()
+  claim every side: Side, inputs: List<u16> {
+    if (old self).has_run(side, inputs) { @has_run(side, inputs) }
+  }
+
+  claim if (old @pair).is_faultless() { @pair.status != :safe_stop }
 
   next = @pair.run(cycle - @pair.cycle)
   @report.outputs.extend(next.outputs)
@@ -205,6 +269,11 @@ fn Run.advance_to(edit self, cycle: Size) {
 }
 
 fn Run.make(edit self, fault: Fault, side: Side) {
+  claim @pair.cycle == old @pair.cycle and @pair.source() == (old @pair).source()
+  claim every inputs: List<u16> {
+    if (old self).has_run(side, inputs) { @has_run(side, inputs) }
+  }
+
   {
     match fault.kind {
       :flip => @pair.flip(side, fault.register, fault.bit)

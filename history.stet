@@ -216,7 +216,12 @@ spec fn Pair.is_protected(self) -> Bool {
   @is_valid() and @is_on_course() and (@faults_are_in(:lead) or @faults_are_in(:trail))
 }
 
-// What proved.stet keeps track of, from one call to the next.
+// Whether it's running, with no stuck bit and no flip that's still to be compared.
+internal spec fn Pair.is_faultless(self) -> Bool {
+  @status == :running and @faults_are_in(:lead) and @faults_are_in(:trail)
+}
+
+// What proved.stet and a campaign keep track of, from one call to the next.
 internal spec fn Pair.has_run(self, faulty: Side, inputs: [u16], outputs: [Output]) -> Bool {
   @is_valid()
     and @is_on_course()

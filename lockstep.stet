@@ -312,6 +312,7 @@ pub fn Pair.run(edit self, cycles: Size) -> Report {
   // The cores never disagree unless a recent flip can explain it.
   claim if (old self).is_valid() { are_prompt(result.disagreements, @settings) }
   claim (old self).accounts_for_delays(result.disagreements)
+  claim if (old self).is_faultless() { @status != :safe_stop }
   claim before false_alarm() { not (old self).is_valid() }
 
   // The checkpoint never goes back, and each output takes it past another instruction.
@@ -365,6 +366,7 @@ fn Pair.run_cycles(edit self, cycles: Size) -> Report {
   claim if (old self).is_valid() { @has_reported(old self, result.disagreements) }
   claim if (old self).is_valid() { are_prompt(result.disagreements, @settings) }
   claim are_timed_from(result.disagreements, old @unchecked_flips)
+  claim if @status == :safe_stop { old @status == :safe_stop or result.disagreements.size > 0 }
   claim before false_alarm() { not (old self).is_valid() }
   claim @instructions_done() >= (old self).instructions_done() + result.outputs.size
   claim @inputs_consumed() >= (old self).inputs_consumed()
@@ -379,6 +381,10 @@ fn Pair.run_cycles(edit self, cycles: Size) -> Report {
     invariant agreed_outputs(@comparisons) == agreed_outputs(old @comparisons) + report.outputs
     invariant if (old self).is_valid() { @has_reported(old self, report.disagreements) }
     invariant if (old self).is_valid() { are_prompt(report.disagreements, @settings) }
+    invariant if @status == :safe_stop {
+      old @status == :safe_stop or report.disagreements.size > 0
+    }
+
     invariant are_timed_from(report.disagreements, old @unchecked_flips)
     invariant every flip in @unchecked_flips { (old @unchecked_flips).has(flip) }
     invariant if (old self).is_protected() { @is_on_course() }
