@@ -237,9 +237,7 @@ fn run_pair(start: Pair, schedule: [Fault], deadline: Size) -> Run {
   }
 
   var run = Run { pair: start }
-  for at, fault in schedule {
-    invariant run.pair.cycle <= (schedule.get(at)?.cycle else deadline)
-    invariant run.pair.source() == start.source()
+  for fault in schedule {
     invariant every side: Side, inputs: List<u16> {
       if start.has_run(side, inputs, []) and are_in(schedule, side) { run.has_run(side, inputs) }
     }

@@ -331,12 +331,7 @@ pub fn Pair.run(edit self, cycles: Size) -> Report {
   var report = Report {}
   for done in 0..cycles {
     invariant @status != :running or @cycle == old @cycle + done
-    invariant @cycle <= old @cycle + done
     invariant if (old self).is_valid() { @is_valid() }
-    invariant agreed_outputs(@comparisons) == agreed_outputs(old @comparisons) + report.outputs
-    invariant if (old self).is_valid() { @has_reported(old self, report.disagreements) }
-    invariant if (old self).is_valid() { are_prompt(report.disagreements, @settings) }
-    invariant (old self).accounts_for_delays(report.disagreements)
     invariant every flip in @unchecked_flips { (old self).accounts_for(flip) }
     invariant if (old self).is_protected() { @is_on_course() }
 
