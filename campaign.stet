@@ -12,9 +12,12 @@ import ./machine/instructions
 import ./machine/meaning { undisturbed }
 import ./machine/stuck { StuckBits }
 import ./lockstep {
-  Bit, Disagreement, Effect, Instruction, InvalidProgram, Output, Pair, Register, Report, Settings,
-  Side, Status,
+  Bit, Disagreement, Effect, Instruction, InvalidProgram, Output, Pair, Register, Settings, Side,
+  Status,
 }
+
+// A trial runs this many cycles at a time, so that no one report grows with the deadline.
+const batch_cycles = 1 << 16
 
 pub type Target = lead | trail | both
 
@@ -111,7 +114,7 @@ pub fn Campaign.new(program: [u8], settings: Settings, inputs: [u16], deadline: 
   var start = Pair(program, settings)
   start.feed(inputs) catch _ { panic("a new pair had stopped") }
 
-  var reference = Run { pair: start }
+  var reference = Run { pair: start, output_limit: Size.largest() }
   reference.advance_to(deadline)
   if reference.pair.status == :running { fail ReferenceStillRunning { deadline } }
   expected = reference.behavior()
@@ -161,26 +164,33 @@ fn Campaign.run_trial(self, faults: [Fault]) -> TrialResult {
   claim result.is_sound_for(faults)
 
   schedule = faults.filter(fault => fault.cycle < @deadline).sorted_by(fault => fault.cycle)
-  run = run_pair(@start, schedule, @deadline)
+  run = run_pair(@start, schedule, @deadline, @output_limit())
   outcome = @outcome(run)
   TrialResult {
     faults,
     outcome,
     is_dangerous: outcome == :wrong or @would_fail_alone(schedule),
     last_cycle: run.pair.cycle,
-    retries: run.report.retries(),
-    first_disagreement: run.report.disagreements.first(),
+    retries: run.retries,
+    first_disagreement: run.first_disagreement,
   }
 }
 
+// A run with one more output than the reference is wrong, whatever else it sends. Keeping no more
+// than that stops a program that has run away from filling memory before the deadline.
+fn Campaign.output_limit(self) -> Size { @expected.outputs.size + 1 }
+
 fn Campaign.outcome(self, run: Run) -> Outcome {
   spec side = if run.has_run(:lead, @inputs) { Side.lead } else { :trail }
-  spec is_protected = run.has_run(side, @inputs) and run.pair.source() == @start.source()
+  spec is_protected = run.has_run(side, @inputs)
+    and run.pair.source() == @start.source()
+    and run.output_limit == @output_limit()
 
   claim if is_protected { result != :wrong }
 
   behavior = run.behavior()
   proof if is_protected {
+    keeps_every_output(run, side, @inputs, @expected, @reference.pair.instructions_done())
     shows_no_fault(run, side, @inputs, behavior)
     is_not_wrong(
       @start.source(),
@@ -196,12 +206,12 @@ fn Campaign.outcome(self, run: Run) -> Outcome {
   if run.pair.status == :safe_stop { return :stopped }
   if run.pair.status == :running { return :late }
   if not run.pair.holds_the_same_as(@reference.pair) { return :latent }
-  if not run.report.disagreements.is_empty() { return :recovered }
+  if run.first_disagreement is not none { return :recovered }
   if run.pair.was_flipped { :masked } else { :dormant }
 }
 
 fn Campaign.would_fail_alone(self, schedule: [Fault]) -> Bool {
-  alone = run_alone(@program, @inputs, schedule, @deadline)
+  alone = run_alone(@program, @inputs, schedule, @deadline, @output_limit())
   alone.is_wrong(@expected) or alone.status == :running
 }
 
@@ -215,12 +225,20 @@ fn Behavior.is_wrong(self, expected: Behavior) -> Bool {
   }
 }
 
-// A pair, and all that it has reported.
-type Run { pair: Pair, report: Report = Report {} }
+// A pair, and what it has reported, apart from any outputs past the limit.
+type Run {
+  pair: Pair,
+  output_limit: Size,
+  outputs: List<Output> = [],
+  retries: Size = 0,
+  first_disagreement: Disagreement? = none,
+}
 
-// Whether it has been fed these inputs, has had faults in no other core, and has kept each output.
+// Whether it has been fed these inputs, has had faults in no other core, and has kept its outputs.
 spec fn Run.has_run(self, faulty: Side, inputs: [u16]) -> Bool {
-  @pair.has_run(faulty, inputs, @report.outputs)
+  released = @pair.released()
+  @pair.has_run(faulty, inputs, released)
+    and @outputs == released[..min(released.size, @output_limit)]
 }
 
 // Whether the faults are in order of cycle, and all before the deadline.
@@ -229,14 +247,14 @@ spec fn is_schedule(faults: [Fault], deadline: Int) -> Bool {
     and every fault in faults { fault.cycle < deadline }
 }
 
-fn run_pair(start: Pair, schedule: [Fault], deadline: Size) -> Run {
+fn run_pair(start: Pair, schedule: [Fault], deadline: Size, output_limit: Size) -> Run {
   proved require start.cycle == 0 and is_schedule(schedule, deadline)
-  claim result.pair.source() == start.source()
+  claim result.pair.source() == start.source() and result.output_limit == output_limit
   claim every side: Side, inputs: List<u16> {
     if start.has_run(side, inputs, []) and are_in(schedule, side) { result.has_run(side, inputs) }
   }
 
-  var run = Run { pair: start }
+  var run = Run { pair: start, output_limit }
   for fault in schedule {
     invariant every side: Side, inputs: List<u16> {
       if start.has_run(side, inputs, []) and are_in(schedule, side) { run.has_run(side, inputs) }
@@ -261,9 +279,24 @@ fn Run.advance_to(edit self, cycle: Size) {
 
   claim if (old @pair).is_faultless() { @pair.status != :safe_stop }
 
-  next = @pair.run(cycle - @pair.cycle)
-  @report.outputs.extend(next.outputs)
-  @report.disagreements.extend(next.disagreements)
+  while @pair.status == :running and @pair.cycle < cycle {
+    decreases (Int(@pair.status == :running), cycle - @pair.cycle)
+    invariant every side: Side, inputs: List<u16> {
+      if (old self).has_run(side, inputs) { @has_run(side, inputs) }
+    }
+
+    invariant if (old @pair).is_faultless() {
+      @pair.status != :safe_stop and (@pair.status != :running or @pair.is_faultless())
+    }
+
+    report = @pair.run(min(cycle - @pair.cycle, batch_cycles))
+    @outputs.extend(report.outputs)
+    if @outputs.size > @output_limit { @outputs.truncate(@output_limit) }
+    for found in report.disagreements {
+      if @first_disagreement is none { @first_disagreement = found }
+      if found.response == :retry { @retries += 1 }
+    }
+  }
 }
 
 fn Run.make(edit self, fault: Fault, side: Side) {
@@ -285,7 +318,7 @@ fn Run.make(edit self, fault: Fault, side: Side) {
 
 fn Run.behavior(self) -> Behavior {
   Behavior {
-    outputs: @report.outputs.map(output => (output.device, output.value)),
+    outputs: @outputs.map(output => (output.device, output.value)),
     status: @pair.status,
     inputs_consumed: @pair.inputs_consumed(),
   }

@@ -230,4 +230,6 @@ internal spec fn Pair.has_run(self, faulty: Side, inputs: [u16], outputs: [Outpu
     and agreed_outputs(@comparisons) == outputs
 }
 
+internal spec fn Pair.released(self) -> [Output] { agreed_outputs(@comparisons) }
+
 internal spec fn Pair.source(self) -> [Instruction] { @program }

@@ -9,12 +9,19 @@ type LoneCore {
   memory: Box<[u16; 1 << 16]> = Box.of([0; 1 << 16]),
   cycle: Size = 0,
   status: Status = :running,
+  output_limit: Size,
   outputs: List<(u16, u16)> = [],
 }
 
 // Takes a schedule as `run_pair` does. The core stands in for the lead, and gets just its faults.
-fn run_alone(program: [Instruction], inputs: [u16], schedule: [Fault], deadline: Size) -> Behavior {
-  var lone = LoneCore {}
+fn run_alone(
+  program: [Instruction],
+  inputs: [u16],
+  schedule: [Fault],
+  deadline: Size,
+  output_limit: Size,
+) -> Behavior {
+  var lone = LoneCore { output_limit }
   for fault in schedule {
     lone.advance_to(fault.cycle, program, inputs)
     if lone.status != :running { break }
@@ -40,7 +47,7 @@ fn LoneCore.advance_to(edit self, cycle: Size, program: [Instruction], inputs: [
     match @core.step(program, address => @memory.value[address], count => inputs.get(count)) {
       :nothing => {}
       :store(address, value) => @memory.value[address] = value
-      :output(device, value) => @outputs.push((device, value))
+      :output(device, value) => if @outputs.size < @output_limit { @outputs.push((device, value)) }
       :wait => @status = :waiting
       :halt => @status = :halted
       :trap => @status = :trapped

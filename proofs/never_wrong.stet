@@ -26,15 +26,34 @@ spec fn Behavior.is_undisturbed(self, program: [Instruction], inputs: [u16], cou
 
 // The same of a run whose faults were all in one core.
 proof fn shows_no_fault(run: Run, side: Side, inputs: [u16], behavior: Behavior) {
-  require run.pair.has_run(side, inputs, run.report.outputs), behavior.is_of(run)
+  require run.has_run(side, inputs), run.outputs.size < run.output_limit, behavior.is_of(run)
   claim behavior.is_undisturbed(run.pair.source(), inputs, run.pair.instructions_done())
 
   writes = undisturbed(run.pair.source(), inputs, run.pair.instructions_done()).writes
-  outputs_are_sent(run.report.outputs, writes)
+  outputs_are_sent(run.outputs, writes)
+}
+
+// Such a run sends no more than one that has finished, so it doesn't reach its limit.
+proof fn keeps_every_output(
+  run: Run,
+  side: Side,
+  inputs: [u16],
+  expected: Behavior,
+  expected_count: Int,
+) {
+  require run.has_run(side, inputs)
+  require expected.is_undisturbed(run.pair.source(), inputs, expected_count)
+  require expected.status is :waiting | :halted | :trapped
+  claim run.outputs.size <= expected.outputs.size
+
+  program = run.pair.source()
+  count = run.pair.instructions_done()
+  outputs_are_sent(run.pair.released(), undisturbed(program, inputs, count).writes)
+  goes_on_from(program, inputs, min(count, expected_count), max(count, expected_count))
 }
 
 spec fn Behavior.is_of(self, run: Run) -> Bool {
-  @outputs == run.report.outputs.map(output => (output.device, output.value))
+  @outputs == run.outputs.map(output => (output.device, output.value))
     and @status == run.pair.status
     and @inputs_consumed == run.pair.inputs_consumed()
 }
@@ -64,11 +83,7 @@ proof fn is_not_wrong(
   require expected.status is :waiting | :halted | :trapped
   claim not behavior.is_wrong(expected)
 
-  if count <= expected_count {
-    goes_on_from(program, inputs, count, expected_count)
-  } else {
-    goes_on_from(program, inputs, expected_count, count)
-  }
+  goes_on_from(program, inputs, min(count, expected_count), max(count, expected_count))
 }
 
 // A core only adds to what it has sent, and once it has finished it stays as it is.

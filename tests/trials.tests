@@ -168,6 +168,20 @@ test "the right value is wrong if it goes to another device" {
   expect trial(campaign, [fault(:flip, :both, :pc, 0, 0)]).outcome == :wrong
 }
 
+test "a long trial is followed to its end, whether it recovers or runs away" {
+  campaign = Campaign(doubler(), Settings {}, List.filled(50_000, u16(1)), 300_000)
+  early = fault(:flip, :lead, :r1, 3, 1)
+
+  // The reference waits at cycle 200,003. The second retry costs one more, as it repeats a jump.
+  expect row(trial(campaign, [early, fault(:flip, :lead, :r1, 3, 160_006)]))
+    == (:recovered, 200_003 + 5 + 6, 2, (5, 4))
+
+  // It sends just what the reference does, and then goes on sending it.
+  program = encode([:output(:r0, 1), :jump_if_not_equal(:r1, :r0, 0), :halt])
+  runaway = Campaign(program, Settings {}, [], 300_000)
+  expect row(trial(runaway, [fault(:flip, :both, :r1, 0, 0)])) == (:wrong, 300_000, 0, none)
+}
+
 test "a word of memory that ends up different is latent" {
   campaign = on_program([:store(:r1, :r0, each(u16(0), 65_535)), :set(:r1, 0), :halt])
   expect trial(campaign, [fault(:flip, :both, :r1, 0, 0)]).outcome == :latent
