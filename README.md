@@ -1,5 +1,5 @@
 # lockstep
-A processor that checks itself, to practice fault testing on. It runs one byte program on two invented cores, the second a few cycles behind the first. Each write waits in a queue until both cores have produced it. You flip bits in either core's registers, and get back the released outputs, the detection delays and the retries.
+A processor that checks itself, to practice fault testing on. It runs one byte program on two invented cores, the second a few cycles behind the first. Each write waits in a queue until both cores have produced it. You flip or stick bits in either core's registers, and get back the released outputs, the detection delays and the retries. A campaign runs many such trials, and says what became of each.
 
 Add it to a Stet program with `stet add PATH local/lockstep`, where PATH is this folder.
 
@@ -31,7 +31,7 @@ cycle 14: 100
 retries: 1, status: waiting
 ```
 
-demo/main.stet tries every single flip on an infusion pump's controller, and then forces a safe stop. Build and run it with `stet run demo/main.stet`.
+demo/main.stet runs campaigns on an infusion pump's controller, and then forces a safe stop with a stuck bit. Build and run it with `stet run demo/main.stet`.
 
 ## Calls
 | Call | What it does |
@@ -39,9 +39,11 @@ demo/main.stet tries every single flip on an infusion pump's controller, and the
 | `Pair(bytes, settings)` | Loads a byte program, or fails with `InvalidProgram`. `encode` makes one from instructions. |
 | `feed(values)` | Adds inputs for the program to read. |
 | `flip(side, register, bit)` | Flips a bit in the `:lead` or the `:trail` core, before the next cycle. |
+| `stick(side, register, bit, value)` | Sticks a bit at 0 or 1. Before each cycle that runs, it's flipped if it has the other value. It stays stuck through retries and resets, and sticking it again replaces the value. |
+| `free(side, register, bit)` | Frees a bit, if it's stuck, and leaves the register as it is. |
 | `run(cycles)` | Runs that many cycles, or until the status isn't `:running`. Its report has that call's `outputs`, `disagreements` and `retries()`. |
-| `reset()` | Starts the program over, with memory zeroed and no inputs. |
-| `status` | `:running`, `:waiting` for an input, `:halted`, `:trapped` outside the program, or `:safe_stop`. After the last three, `feed` and `flip` fail with `Stopped` until a reset. |
+| `reset()` | Starts the program over, with memory zeroed and no inputs. Stuck bits stay stuck. |
+| `status` | `:running`, `:waiting` for an input, `:halted`, `:trapped` outside the program, or `:safe_stop`. After the last three, `feed`, `flip`, `stick` and `free` fail with `Stopped` until a reset. |
 | `read(address)`, `register(side, register)` | Look at memory, or at one core. |
 | `cycle`, `instructions_done()`, `inputs_consumed()`, `retries_without_progress` | Counts. Instructions and inputs count once both cores agree on them. |
 
@@ -51,12 +53,61 @@ demo/main.stet tries every single flip on an infusion pump's controller, and the
 | `check_interval` | 16 | The most cycles between comparisons, when nothing is written. |
 | `max_retries` | 3 | The retries allowed in a row with no progress. The next disagreement is a safe stop. |
 
+## Campaigns
+```stet
+import local/lockstep { Settings }
+import local/lockstep/campaign { Campaign, Fault }
+
+fn main() {
+  program = lockstep.encode([:input(:r1), :add(:r1, :r1), :output(:r1, 1), :jump(0)])
+  doubler = Campaign(program, Settings {}, [21, 50], 100)
+
+  flip = Fault { cycle: 1, target: :lead, register: :r1, bit: 3, kind: :flip }
+  stuck = Fault { cycle: 0, target: :both, register: :r1, bit: 0, kind: :stuck_at_1 }
+  for trial in doubler.run([[flip], [stuck]]).trials {
+    Console.print("{trial.outcome} at cycle {trial.last_cycle}, dangerous: {trial.is_dangerous}")
+  }
+
+  coverage = doubler.sweep(:lead, :flip).summary().coverage
+  Console.print("covers {coverage.covered} of {coverage.dangerous}")
+}
+```
+```text
+recovered at cycle 16, dangerous: true
+wrong at cycle 11, dangerous: true
+covers 206 of 206
+```
+
+| Call | What it does |
+|-|-|
+| `Campaign(bytes, settings, inputs, deadline)` | Makes a reference run with no faults. It fails with `ReferenceStillRunning` if that hasn't halted, trapped or waited after `deadline` cycles, or with `InvalidProgram`. |
+| `run(trials)` | Runs each trial, which is a list of faults in any order, on a new pair. It goes on until the pair isn't `:running`, or reaches the deadline. |
+| `sweep(target, kind)` | Tries each single fault, from cycle 0 to the reference's last minus one, ordered by cycle, then register, then bit. |
+| `results.trials` | For each trial in order: its `faults`, `outcome`, `is_dangerous`, `last_cycle`, `retries` and any `first_disagreement`. |
+| `results.summary()` | A count of each outcome, and the `coverage`: how many trials were `dangerous`, and how many of those were `covered`, by being neither wrong nor late. |
+
+A fault's target is `:lead`, `:trail` or `:both`, and its kind is `:flip`, `:stuck_at_0` or `:stuck_at_1`. It's made once, when `cycle` cycles have run, and only if another follows. Ties go in list order.
+
+| Outcome, the first that fits | The trial |
+|-|-|
+| `:wrong` | Its outputs aren't the reference's or a beginning of them. Or it halted, trapped or waited, and its outputs, status or count of consumed inputs differ from the reference's. |
+| `:stopped` | It made a safe stop. |
+| `:late` | It's still running at the deadline. |
+| `:latent` | Memory, or a register of either core, ends unlike the reference's. |
+| `:recovered` | The cores disagreed. |
+| `:masked` | A fault changed a bit. |
+| `:dormant` | None did. |
+
+A trial is dangerous if it's wrong, or if one core with no checking would be wrong or late, given just the faults that target the lead or both.
+
+A sweep has 128 trials for each cycle of the reference, so its time grows with the square of the run's length. It takes about a second for 400 cycles, and 45 seconds for 4,000. Keep the deadline modest, since a fault that makes the program loop forever is followed all the way to it.
+
 ## How it checks itself
 The lead queues each store, output, wait, halt and trap, along with its registers. When the trailing core gets there, both the effect and the registers have to match. Then the write is released, and those registers become the checkpoint: 32 bytes, with two counts. Memory and the devices are always at the checkpoint, so a retry just empties the queue and reloads both cores. Inputs stay recorded until the checkpoint passes them, and a retry reads them from that record.
 
 A flip in one core is found within `lag + check_interval` cycles, unless it no longer matters by then, as when the program has overwritten it.
 
-**Flips in both cores can release a wrong write, with no disagreement.** That happens whenever they leave the cores alike by the next comparison, as the same flip at the same instruction of each does. A flip that hits both in the same cycle can do it too, even in a register that's in use. With `check_interval: 1` it can't, except before the first cycle or just after a retry, when both cores are at the same instruction.
+**Flips in both cores can release a wrong write, with no disagreement.** That happens whenever they leave the cores alike by the next comparison, as the same flip at the same instruction of each does. A flip that hits both in the same cycle can do it too, even in a register that's in use. With `check_interval: 1` it can't, except before the first cycle or just after a retry, when both cores are at the same instruction. A bit that's stuck alike in both cores can get through at any interval.
 
 ## The cores
 Each has eight 16-bit registers, `:r0` to `:r6` and the program counter `:pc`, which counts instructions. They share 65,536 words of memory, and a separate read-only program of up to 65,536 instructions. Everything starts at 0, each instruction takes one cycle, and arithmetic is unsigned and wraps.
@@ -78,17 +129,19 @@ An instruction is four bytes: the opcode, `a * 16 + b` for its registers (`:pc` 
 | 17 | `:call(a, n)` | Goes to n, with the return position in a. `:move(:pc, a)` returns. |
 | 18, 19, 20 | `:jump_if_equal(a, b, n)`, `:jump_if_not_equal(a, b, n)`, `:jump_if_less(a, b, n)` | Goes to n if a = b, a ≠ b or a < b. |
 
-bench/main.stet measures 6 to 8 ns for a cycle of both cores, and about 60 ns for a flip with its retry. Each load of the lead searches the queue, so a lag in the thousands can make a cycle take microseconds.
+bench/main.stet measures 6 to 8 ns for a cycle of both cores, and about 60 ns for a flip with its retry. Each load of the lead searches the queue, so a lag in the thousands can make a cycle take microseconds. So can a stuck bit that's flipped in every cycle at such a lag, since each flip is kept until it's compared.
 
 ## What's proved
 These hold for every program, setting and order of calls.
-- **Flips in just one core never change what the program does.** The outputs, the memory and the inputs consumed are those of one undisturbed core that has run `instructions_done()` instructions, so no output is lost or repeated and no input is read twice. The pair only waits, halts or traps where that core would. Both cores may be flipped, too, as long as no `run` starts with a flip in each that's still to be compared.
+- **Faults in just one core, stuck bits included, never change what the program does.** The outputs, the memory and the inputs consumed are those of one undisturbed core that has run `instructions_done()` instructions, so no output is lost or repeated and no input is read twice. The pair only waits, halts or traps where that core would. Both cores may have faults, too, as long as each `run` starts with one core that has no stuck bit and no flip that's still to be compared.
+- **A trial whose faults all target the lead, or all the trailing core, is never `:wrong`,** in a list or in a sweep. `run` gives one result for each trial, in order, with that trial's faults.
 - **Only what both cores produce is released,** whatever is flipped. A write is released exactly when the trailing core's effect and registers match the lead's from `lag` cycles before. Memory holds just those stores, and `run` reports just those outputs, once each and in order.
 - **Each disagreement is reported,** with its cycle, both effects and whether it was a safe stop. It releases nothing and consumes no input, and a retry puts both cores at the checkpoint.
-- **The cores never disagree unless a bit was flipped.** Within `lag + check_interval` cycles, a comparison covers each flip or a retry undoes it, unless the pair stops first. Each reported delay is the time since a flip that was still to be compared, and is from 1 to that many cycles.
+- **The cores never disagree unless a bit was flipped,** by a caller or by being stuck. Within `lag + check_interval` cycles, a comparison covers each flip or a retry undoes it, unless the pair stops first. Each reported delay is from 1 to that many cycles. With no stuck bit, it's the time since a flip that was still to be compared.
 - **A safe stop comes exactly when there have been more than `max_retries` disagreements with no progress.**
-- After a safe stop, a halt or a trap, `run`, `feed` and `flip` change nothing and release nothing. Until then, every input and flip is accepted. A waiting pair stands still, and goes on once it's fed an input.
-- `reset` clears any stop, zeroes memory, the registers and the counts, drops the inputs, and keeps the program and the settings.
+- After a safe stop, a halt or a trap, `run`, `feed`, `flip`, `stick` and `free` change nothing and release nothing. Until then, each is accepted. A waiting pair stands still, and goes on once it's fed an input.
+- `reset` clears any stop, zeroes memory, the registers and the counts, drops the inputs, and keeps the program, the settings and the stuck bits.
+- Each cycle starts with every stuck bit at its value, and putting those right changes no other bit. `stick` and `free` change whether and how the one bit that they name is stuck, and no register. Nothing else sticks or frees a bit.
 - Each core runs each instruction as the table above says. The lead sees its own queued stores at any lag, the trailing core sees only memory, and both get the inputs in the order they were fed. Between cycles, the queue holds at most `lag` entries.
 - `flip` changes the one bit that it names, and a program that `encode` wrote loads as the same instructions, if there are at most 65,536.
 
@@ -96,15 +149,18 @@ The compiler also checks that making a checkpoint or a retry allocates nothing, 
 
 ### Where the proofs stop
 - They compare the cores with machine/meaning.stet, which is the table above written out by hand. A mistake in both it and the core would only show in the tests.
-- They're about calls that return. The counts of cycles, instructions and inputs are checked for overflow at run time, and would panic past 2^56.
-- The first rule says that whatever was done is right, and not how much is done in a given time. Enough flips can always force a safe stop.
+- They're about calls that return. The counts of cycles, instructions, inputs and a trial's retries are checked for overflow at run time, and would panic past 2^56.
+- The first rule says that whatever was done is right, and not how much is done in a given time. Enough flips can always force a safe stop, or make a trial late.
 
-To read them, start with proved.stet, which states the first rule of the public calls alone. The rest are the claims in lockstep.stet, whose terms history.stet and in_flight.stet define. Most start from `is_valid`, which `Pair(…)` is proved to make true and every call to keep true.
+To read them, start with proved.stet, which states the first rule of the public calls alone. The rest are the claims in lockstep.stet, whose terms history.stet and in_flight.stet define, and those in campaign.stet. Most start from `is_valid`, which `Pair(…)` is proved to make true and every call to keep true.
 
 ## What's only tested
-Random programs, inputs and flips, with lags of up to 300, are compared with a slow pair that copies whole machines, and with a single undisturbed core. That, and examples, cover the rest:
+Random programs, inputs, flips and stuck bits, with lags of up to 300, are compared with a slow pair that copies whole machines, and with a single undisturbed core. Random campaigns are compared with making each trial's faults by hand, a cycle at a time. That, and examples, cover the rest:
 - That a checkpoint or a retry doesn't copy memory into space that's already there. test/no_copy.stet times each kind against a real copy.
 - The exact timing: how many instructions a number of cycles gets through, when the cores are compared if nothing is written, and that a delay counts from the earliest flip, if there were several.
-- Which flips in both cores get through.
+- That a stuck bit's flips are timed just as a caller's would be, and so which cycle a delay counts from when a bit is stuck.
+- Which faults in both cores get through.
+- That a trial's result is what making its faults by hand gives, whatever the other trials are. That includes when each fault is made, which outcome it gets (even that a wrong trial is called wrong), and whether it's dangerous.
+- When a campaign is refused, which trials a sweep has, and the summary's counts.
 - That the opcodes and the bytes' layout are those above, and which error a bad program gets.
 - The count that `retries()` gives, and the registers that the cores keep after a safe stop.
