@@ -1,17 +1,18 @@
 # Notes
 
 ## Open questions about the spec
-None.
+- Should an input come back if a core has read it, but it isn't consumed yet? The ticket's words say so, and none of its cases has one. So it does, and both cores go back to the checkpoint. That delays any write that was still queued, and undoes any flip that hadn't been compared, with no report. The other choice is to keep such an input, and then a canceled dose would still be delivered.
 
 ## Rules that must always hold
 1. Nothing reaches memory or a device until both cores have produced it identically.
 2. A retry never repeats an output, and never loses one.
-3. Each input is consumed once, in order, however many retries there are.
+3. Each input that isn't taken back is consumed once, in order, however many retries there are.
 4. Faults in just one core, stuck bits included, never change what the program does. At worst they stop it safely, so such a trial is never wrong.
 5. Too many disagreements without progress cause a safe stop. Nothing is released after it, and only reset clears it.
 6. The cores never disagree unless a bit was flipped, by a caller or by being stuck, and a flip that matters is found within a known number of cycles.
 7. A checkpoint or a retry never copies memory.
 8. A trial's result is what making its faults by hand on a new pair gives, whatever other trials the campaign has.
+9. What's taken back is the newest of what was fed and isn't consumed, in order. No input comes back twice, and none that came back has any part in what the program does.
 
 ## Other rules
 - Registers are compared along with each write, and every `check_interval` cycles when there is none. That's 16 by default. A flip that the program overwrites before then is never noticed.
@@ -28,6 +29,11 @@ None.
 - A program with an unknown opcode, a register above 7 or a shift above 15 is refused when it's loaded, even if that instruction would never run. Apart from that, the fields that an instruction doesn't use are ignored.
 - An instruction that reads `:pc` gets the position of the next one.
 - The program counter wraps, so a program of the full 65,536 instructions goes on at 0 and can't trap.
+
+### Taking inputs back
+- A count above what's left takes all of it, whichever feeds it came in. If nothing comes back, nothing changes. A stopped pair refuses the call, even with a count of 0.
+- Taking back runs no cycle, and neither uses nor earns a retry. It leaves memory, the stuck bits, the count of consumed inputs and the status. So a pair that a feed woke up stays running until it finds that it has no input.
+- If either core has read an input that comes back, both start again from the checkpoint, with a retry's timing but no disagreement. That undoes any flip that hadn't been compared yet. Otherwise the cores go on undisturbed.
 
 ### Stuck bits
 - Before each cycle that runs, a stuck bit with the other value is flipped, exactly as if the caller had flipped it then. So sticking, waiting and resetting flip nothing, and between cycles the bit can show the other value.
