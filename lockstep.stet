@@ -65,7 +65,7 @@ pub data Report { outputs: List<Output> = [], disagreements: List<Disagreement> 
 // Returns how many times the pair went back to its checkpoint.
 pub fn Report.retries(self) -> Size { @disagreements.count(found => found.response == :retry) }
 
-// The pair has halted, trapped or made a safe stop, so it takes no input and no change to a bit.
+// The pair has halted, trapped or made a safe stop, so it refuses changes to its inputs and bits.
 pub data Stopped { status: Status }
 
 Stopped is Shown {
@@ -109,7 +109,7 @@ pub type Pair {
   comparisons: ProofOnly<List<Comparison>> = proof_only([]),
   // The lead's steps that the trailing core has yet to repeat, whether or not they were queued.
   in_flight: ProofOnly<List<LeadStep>> = proof_only([]),
-  // Every input since the last reset.
+  // Every input since the last reset, apart from those that were taken back.
   fed: ProofOnly<List<u16>> = proof_only([]),
 }
   claim @retries_without_progress <= @settings.max_retries
@@ -195,6 +195,24 @@ pub fn Pair.feed(edit self, values: [u16]) fails Stopped {
   @fed = proof_only(@fed + values)
   for value in values { @inputs.push_back(value) }
   if not values.is_empty() { @status = :running }
+}
+
+// Removes the newest `count` inputs that aren't consumed yet, or all of them if there are fewer,
+// and returns them in the order they were fed. If a core has already read one of them, both cores
+// go back to the checkpoint, which uses no retry.
+pub fn Pair.take_back(edit self, count: Size) -> List<u16> fails Stopped {
+  if @has_stopped() { fail Stopped { status: @status } }
+
+  kept = max(@inputs.size - count, 0)
+  taken = List.filled_by(@inputs.size - kept, at => @inputs[kept + at])
+
+  // A core that went on with such an input would act on it, or disagree with the other for no
+  // fault. The trailing core can be the one that has read more, after a flip.
+  if max(@lead.inputs_read, @trail.inputs_read) - @checkpoint.inputs_read > kept { @rewind() }
+
+  for _ in 0..taken.size { @inputs.pop_back() }
+  @fed = proof_only(@fed[..max(@fed.size - taken.size, 0)])
+  taken
 }
 
 // Flips one bit in one core, before the next cycle.
@@ -763,20 +781,31 @@ fn Pair.commit(edit self, effect: Effect) -> Output? {
 fn Pair.recover(edit self) -> Response {
   claim never allocates
 
-  @queue.clear()
-  @in_flight = proof_only([])
-  @unchecked_flips.clear()
   if @retries_without_progress >= @settings.max_retries {
+    @drop_unchecked()
     @status = :safe_stop
     return :safe_stop
   }
 
   @retries_without_progress += 1
+  @rewind()
+  :retry
+}
+
+// Starts both cores again from the checkpoint.
+fn Pair.rewind(edit self) {
+  @drop_unchecked()
   @lead = @checkpoint
   @trail = @checkpoint
   @head_start = @settings.lag
   @until_check = @settings.check_interval
-  :retry
+}
+
+// Forgets the writes and the flips that no comparison has covered.
+fn Pair.drop_unchecked(edit self) {
+  @queue.clear()
+  @in_flight = proof_only([])
+  @unchecked_flips.clear()
 }
 
 // Whether `after` is `before` without its first `count` inputs.

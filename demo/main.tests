@@ -1,5 +1,7 @@
 import system { FakeLog, FakeStdout }
 
+import lockstep { Output, Stopped }
+
 test "the pump gives the right doses under every single flip in one core, and stops on a stuck bit" {
   var stdout = FakeStdout.new()
   code = with Console = edit stdout, Log = FakeLog.new() { main() }
@@ -22,4 +24,29 @@ test "the pump gives the right doses under every single flip in one core, and st
     """)
 
   expect printed.ends_with("status: safe_stop, inputs consumed: 0\n  status after reset: running\n")
+}
+
+test "a request that's taken back sets off no alarm" {
+  var pump = new_pump()
+  expect pump.run(12).outputs == [Output { cycle: 11, device: motor, value: 20 }]
+  expect pump.take_back(1) == [25]
+  expect pump.run(deadline) == Report {
+    outputs: [
+      Output { cycle: 20, device: motor, value: 35 },
+      Output { cycle: 29, device: motor, value: 30 },
+    ],
+  }
+
+  expect pump.status == :waiting and pump.cycle == 31 and pump.inputs_consumed() == 3
+}
+
+test "a halted pump gives no request back, and a reset drops them" {
+  var pump = new_pump()
+  pump.feed([5])
+  _ = pump.run(deadline)
+  expect pump.cycle == 37
+  expect pump.take_back(1) fails Stopped { status: :halted }
+
+  pump.reset()
+  expect pump.take_back(1) == []
 }
