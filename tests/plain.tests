@@ -107,6 +107,16 @@ pub fn PlainPair.feed(edit self, value: u16) {
   @status = :running
 }
 
+pub fn PlainPair.take_back(edit self, count: Int) -> List<u16> {
+  var taken = List<u16>()
+  while taken.size < count and @inputs.size > @checkpoint.inputs_read {
+    if @inputs.pop() is some(newest) { taken.insert(0, newest) }
+  }
+
+  if @lead.inputs_read > @inputs.size or @trail.inputs_read > @inputs.size { @start_again() }
+  taken
+}
+
 pub fn PlainPair.flip(edit self, side: Side, register: Register, bit: Bit) {
   steps_before = if side == :lead { @history.steps.size } else { @trail_steps() }
   @history.flips.push(PlainFlip { cycle: @cycle, steps_before })
@@ -185,11 +195,11 @@ fn PlainPair.disagree(edit self, lead: Effect, trail: Effect, edit report: Repor
     response: if stops { :safe_stop } else { :retry },
   })
 
-  if stops {
-    @status = :safe_stop
-  } else {
-    @lead = @checkpoint
-    @trail = @checkpoint
-    @history = History {}
-  }
+  if stops { @status = :safe_stop } else { @start_again() }
+}
+
+fn PlainPair.start_again(edit self) {
+  @lead = @checkpoint
+  @trail = @checkpoint
+  @history = History {}
 }

@@ -1,4 +1,4 @@
-// Random programs, inputs, flips and stuck bits, compared with the plain processor.
+// Random programs, inputs, take-backs, flips and stuck bits, compared with the plain processor.
 
 import random { Rng }
 
@@ -91,6 +91,7 @@ pub fn random_settings(edit rng: Rng, scale: Scale) -> Settings {
 type Action =
   | run(Size)
   | feed(u16)
+  | take_back(Size)
   | flip(Side, Register, Bit)
   | stick(Side, Register, Bit, BitValue)
   | free(Side, Register, Bit)
@@ -98,8 +99,17 @@ type Action =
 // Stuck bits soon stop most pairs, so runs with flips alone get further.
 type Faults = flips | flips_and_stuck_bits
 
+// Taking inputs back can empty the queue and undo flips, so some runs do without it.
+type Feeding = all_stay | some_come_back
+
 // The bits are mostly the same few, so that flips sometimes cancel or hit both cores alike.
-fn random_action(edit rng: Rng, sides: [Side], scale: Scale, faults: Faults) -> Action {
+fn random_action(
+  edit rng: Rng,
+  sides: [Side],
+  scale: Scale,
+  faults: Faults,
+  feeding: Feeding,
+) -> Action {
   bit = Bit(rng.below(if rng.chance(0.8) { 2 } else { 16 }))
   register = if rng.chance(0.2) { Register.pc } else { random_register(edit rng) }
   match rng.below(6) {
@@ -110,6 +120,9 @@ fn random_action(edit rng: Rng, sides: [Side], scale: Scale, faults: Faults) -> 
       0 => :stick(side, register, bit, BitValue(rng.below(2)))
       else => :free(side, register, bit)
     }
+    4 if feeding == :some_come_back and rng.chance(0.5) => {
+      :take_back(rng.below(if rng.chance(0.7) { 3 } else { 30 }))
+    }
     else => :run(rng.below(12))
   }
 }
@@ -117,17 +130,19 @@ fn random_action(edit rng: Rng, sides: [Side], scale: Scale, faults: Faults) -> 
 test "the pair matches the plain one cycle for cycle, with flips in both cores" (seed: u64) {
   scale = each(Scale.all)
   faults = each(Faults.all)
+  feeding = each(Feeding.all)
   var rng = random.new(seed)
   program = random_program(edit rng, scale)
   settings = random_settings(edit rng, scale)
   var pair = Pair(encode(program), settings), plain = PlainPair(program, settings)
   for _ in 0..100 {
-    match random_action(edit rng, Side.all, scale, faults) {
+    match random_action(edit rng, Side.all, scale, faults, feeding) {
       :run(cycles) => expect pair.run(cycles) == plain.run(cycles)
       :feed(value) => {
         pair.feed([value])
         plain.feed(value)
       }
+      :take_back(count) => expect pair.take_back(count) == plain.take_back(count)
       :flip(side, register, bit) => {
         pair.flip(side, register, bit)
         plain.flip(side, register, bit)
@@ -170,6 +185,7 @@ fn expect_at(pair: Pair, machine: Machine) {
 test "flips in just one core never change what the program does" (seed: u64, side: Side?) {
   scale = each(Scale.all)
   faults = each(Faults.all)
+  feeding = each(Feeding.all)
   var rng = random.new(seed)
   program = random_program(edit rng, scale)
   settings = random_settings(edit rng, scale)
@@ -177,7 +193,7 @@ test "flips in just one core never change what the program does" (seed: u64, sid
   var pair = Pair(encode(program), settings), inputs = List<u16>(), outputs = List<Output>()
   for _ in 0..200 {
     if pair.has_stopped() { break }
-    match random_action(edit rng, sides, scale, faults) {
+    match random_action(edit rng, sides, scale, faults, feeding) {
       :run(cycles) => {
         report = pair.run(cycles)
         outputs.extend(report.outputs)
@@ -189,6 +205,10 @@ test "flips in just one core never change what the program does" (seed: u64, sid
       :feed(value) => {
         pair.feed([value])
         inputs.push(value)
+      }
+      :take_back(count) => {
+        kept = max(inputs.size - count, pair.inputs_consumed())
+        expect pair.take_back(count) == inputs.split_off(kept)
       }
       :flip(flipped, register, bit) => pair.flip(flipped, register, bit)
       :stick(stuck, register, bit, value) => pair.stick(stuck, register, bit, value)
