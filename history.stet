@@ -143,6 +143,11 @@ spec fn Pair.inputs_are_recorded(self) -> Bool {
     and every at in 0..@inputs.size { @inputs[at] == @fed[@checkpoint.inputs_read + at] }
 }
 
+// Whether either core has read more than this many of the inputs that aren't consumed.
+spec fn Pair.has_read_past(self, count: Int) -> Bool {
+  @lead.inputs_read > @inputs_consumed() + count or @trail.inputs_read > @inputs_consumed() + count
+}
+
 // The pair only waits, halts or traps where a core at its checkpoint would.
 spec fn Pair.has_reason_to_stop(self) -> Bool {
   next = @agreed_machine().next_step(@program, @fed).effect

@@ -201,17 +201,66 @@ pub fn Pair.feed(edit self, values: [u16]) fails Stopped {
 // and returns them in the order they were fed. If a core has already read one of them, both cores
 // go back to the checkpoint, which uses no retry.
 pub fn Pair.take_back(edit self, count: Size) -> List<u16> fails Stopped {
+  claim fails == (old self).has_stopped()
+  claim if fails or result.is_empty() { identical(self, old self) }
+
+  // What comes back is the newest of what isn't consumed, in order, and it's gone from the pair.
+  claim if succeeds and (old self).is_valid() {
+    result.size == min(count, old @fed.size - @inputs_consumed()) and @fed + result == old @fed
+  }
+
+  // No core goes on with an input that came back.
+  claim if succeeds and not result.is_empty() { not @has_read_past(@inputs.size) }
+
+  // Nothing else changes, except that the cores start again if they have to.
+  claim if succeeds and not result.is_empty() and (old self).has_read_past(@inputs.size) {
+    identical(self, Pair {
+      ..old self,
+      inputs: @inputs,
+      fed: @fed,
+      lead: old @checkpoint,
+      trail: old @checkpoint,
+      queue: @queue,
+      in_flight: @in_flight,
+      unchecked_flips: [],
+      head_start: @settings.lag,
+      until_check: @settings.check_interval,
+    }) and @queue.is_empty()
+  } else {
+    identical(self, Pair { ..old self, inputs: @inputs, fed: @fed })
+  }
+
   if @has_stopped() { fail Stopped { status: @status } }
+  if count == 0 or @inputs.is_empty() { return [] }
 
   kept = max(@inputs.size - count, 0)
-  taken = List.filled_by(@inputs.size - kept, at => @inputs[kept + at])
 
   // A core that went on with such an input would act on it, or disagree with the other for no
   // fault. The trailing core can be the one that has read more, after a flip.
   if max(@lead.inputs_read, @trail.inputs_read) - @checkpoint.inputs_read > kept { @rewind() }
 
-  for _ in 0..taken.size { @inputs.pop_back() }
-  @fed = proof_only(@fed[..max(@fed.size - taken.size, 0)])
+  // What the checkpoint and the cores have done didn't depend on the inputs that they never read.
+  spec remaining = @fed.first_items(@inputs_consumed() + kept)
+  proof if @is_valid() {
+    meaning.taking_back_is_harmless(@agreed_machine(), @program, @fed, remaining.size)
+    meaning.taking_back_is_harmless(@trail_machine(), @program, @fed, remaining.size)
+    meaning.taking_back_is_harmless(@lead_before(0), @program, @fed, remaining.size)
+    steps_stay_sound(@in_flight, @program, @fed, remaining.size)
+  }
+
+  @fed = proof_only(remaining)
+  split_off(edit @inputs, kept)
+}
+
+// Removes all but the first `kept` inputs, and returns them in order.
+fn split_off(edit inputs: Deque<u16>, kept: Size) -> List<u16> {
+  require kept <= inputs.size
+  claim inputs.size == kept and result.size == old inputs.size - kept
+  claim every at in 0..kept { inputs[at] == (old inputs)[at] }
+  claim every at in 0..result.size { result[at] == (old inputs)[kept + at] }
+
+  taken = List.filled_by(inputs.size - kept, at => inputs[kept + at])
+  while inputs.size > kept { inputs.pop_back() }
   taken
 }
 

@@ -9,12 +9,14 @@ import ./machine/meaning { undisturbed, word_after }
 pub type Action =
   | run(Size)
   | feed(List<u16>)
+  | take_back(Size)
   | flip(Register, Bit)
   | stick(Register, Bit, BitValue)
   | free(Register, Bit)
   | reset
 
-// A pair, and all that it has accepted and reported since its last reset.
+// A pair, the inputs that it has accepted and not given back, and all that it has reported, since
+// its last reset.
 pub data Trial { pair: Pair, inputs: List<u16> = [], outputs: List<Output> = [] }
 
 // Makes any calls on a new pair, with every flip and stuck bit in the same core.
@@ -50,6 +52,10 @@ fn Trial.take_action(edit self, action: Action, side: Side) {
     :feed(values) => {
       @pair.feed(values) catch _ { return }
       @inputs.extend(values)
+    }
+    :take_back(count) => {
+      taken = @pair.take_back(count) catch _ { return }
+      @inputs.truncate(@inputs.size - taken.size)
     }
     :flip(register, bit) => @pair.flip(side, register, bit) catch _ {}
     :stick(register, bit, value) => @pair.stick(side, register, bit, value) catch _ {}

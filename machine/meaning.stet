@@ -174,6 +174,41 @@ proof fn ignores_later_inputs(program: [Instruction], inputs: [u16], more: [u16]
   }
 }
 
+// Nor does losing the inputs that it hasn't read.
+pub proof fn taking_back_is_harmless(
+  machine: Machine,
+  program: [Instruction],
+  inputs: [u16],
+  kept: Int,
+) {
+  require 0 <= kept <= inputs.size, machine.state.inputs_read <= kept
+  claim if machine.is_undisturbed(program, inputs) {
+    machine.is_undisturbed(program, inputs[..kept])
+  }
+
+  ignores_unread_inputs(program, inputs, kept, machine.state.instructions_done)
+}
+
+proof fn ignores_unread_inputs(program: [Instruction], inputs: [u16], kept: Int, cycles: Int) {
+  require 0 <= kept <= inputs.size
+  claim if undisturbed(program, inputs, cycles).state.inputs_read <= kept {
+    undisturbed(program, inputs[..kept], cycles) == undisturbed(program, inputs, cycles)
+  }
+
+  if cycles > 0 {
+    machine = undisturbed(program, inputs, cycles - 1)
+    ignores_unread_inputs(program, inputs, kept, cycles - 1)
+    ignores_unread_input(machine, program, inputs.get(machine.state.inputs_read))
+  }
+}
+
+// A step that doesn't count an input as read is the same without it.
+pub proof fn ignores_unread_input(machine: Machine, program: [Instruction], input: u16?) {
+  claim if machine.step(program, input).state.inputs_read == machine.state.inputs_read {
+    machine.step(program, none) == machine.step(program, input)
+  }
+}
+
 // Only an instruction that would wait without an input looks at it.
 proof fn ignores_unneeded_input(machine: Machine, program: [Instruction], input: u16?) {
   claim if machine.step(program, none).effect != :wait {

@@ -19,3 +19,14 @@ proof fn release_is_unseen(queue: [Proposal], released: [Effect], writes: [Effec
   require queue.size > 0, lead_sees(queue, released, writes)
   claim lead_sees(queue[1..], with_write(released, queue[0].effect), writes)
 }
+
+// The lead's steps are still what a core would do, without the inputs that they didn't read.
+proof fn steps_stay_sound(steps: [LeadStep], program: [Instruction], fed: [u16], kept: Int) {
+  require 0 <= kept <= fed.size, are_sound(steps, program, fed)
+  require every step in steps { step.state.inputs_read <= kept }
+  claim are_sound(steps, program, fed[..kept])
+
+  prove every step in steps { step.is_sound(program, fed[..kept]) } by {
+    meaning.ignores_unread_input(step.before, program, fed.get(step.before.state.inputs_read))
+  }
+}
