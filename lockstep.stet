@@ -243,8 +243,6 @@ pub fn Pair.take_back(edit self, count: Size) -> List<u16> fails Stopped {
   spec remaining = @fed.first_items(@inputs_consumed() + kept)
   proof if @is_valid() {
     meaning.taking_back_is_harmless(@agreed_machine(), @program, @fed, remaining.size)
-    meaning.taking_back_is_harmless(@trail_machine(), @program, @fed, remaining.size)
-    meaning.taking_back_is_harmless(@lead_before(0), @program, @fed, remaining.size)
     steps_stay_sound(@in_flight, @program, @fed, remaining.size)
   }
 

@@ -203,7 +203,7 @@ proof fn ignores_unread_inputs(program: [Instruction], inputs: [u16], kept: Int,
 }
 
 // A step that doesn't count an input as read is the same without it.
-pub proof fn ignores_unread_input(machine: Machine, program: [Instruction], input: u16?) {
+proof fn ignores_unread_input(machine: Machine, program: [Instruction], input: u16?) {
   claim if machine.step(program, input).state.inputs_read == machine.state.inputs_read {
     machine.step(program, none) == machine.step(program, input)
   }

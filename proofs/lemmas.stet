@@ -25,8 +25,4 @@ proof fn steps_stay_sound(steps: [LeadStep], program: [Instruction], fed: [u16],
   require 0 <= kept <= fed.size, are_sound(steps, program, fed)
   require every step in steps { step.state.inputs_read <= kept }
   claim are_sound(steps, program, fed[..kept])
-
-  prove every step in steps { step.is_sound(program, fed[..kept]) } by {
-    meaning.ignores_unread_input(step.before, program, fed.get(step.before.state.inputs_read))
-  }
 }
