@@ -38,12 +38,13 @@ demo/main.stet runs campaigns on an infusion pump's controller, and then forces 
 |-|-|
 | `Pair(bytes, settings)` | Loads a byte program, or fails with `InvalidProgram`. `encode` makes one from instructions. |
 | `feed(values)` | Adds inputs for the program to read. |
+| `take_back(count)` | Removes the newest `count` inputs that aren't consumed yet, or all of them if there are fewer, and returns them in the order they were fed. It runs no cycle, uses no retry and leaves the status as it is. |
 | `flip(side, register, bit)` | Flips a bit in the `:lead` or the `:trail` core, before the next cycle. |
 | `stick(side, register, bit, value)` | Sticks a bit at 0 or 1. Before each cycle that runs, it's flipped if it has the other value. It stays stuck through retries and resets, and sticking it again replaces the value. |
 | `free(side, register, bit)` | Frees a bit, if it's stuck, and leaves the register as it is. |
 | `run(cycles)` | Runs that many cycles, or until the status isn't `:running`. Its report has that call's `outputs`, `disagreements` and `retries()`. |
 | `reset()` | Starts the program over, with memory zeroed and no inputs. Stuck bits stay stuck. |
-| `status` | `:running`, `:waiting` for an input, `:halted`, `:trapped` outside the program, or `:safe_stop`. After the last three, `feed`, `flip`, `stick` and `free` fail with `Stopped` until a reset. |
+| `status` | `:running`, `:waiting` for an input, `:halted`, `:trapped` outside the program, or `:safe_stop`. After the last three, `feed`, `take_back`, `flip`, `stick` and `free` fail with `Stopped` until a reset. |
 | `read(address)`, `register(side, register)` | Look at memory, or at one core. |
 | `cycle`, `instructions_done()`, `inputs_consumed()`, `retries_without_progress` | Counts. Instructions and inputs count once both cores agree on them. |
 
@@ -105,6 +106,8 @@ A sweep has 128 trials for each cycle of the reference, so its time grows with t
 ## How it checks itself
 The lead queues each store, output, wait, halt and trap, along with its registers. When the trailing core gets there, both the effect and the registers have to match. Then the write is released, and those registers become the checkpoint: 32 bytes, with two counts. Memory and the devices are always at the checkpoint, so a retry just empties the queue and reloads both cores. Inputs stay recorded until the checkpoint passes them, and a retry reads them from that record.
 
+So a core can have read an input that isn't consumed yet. If `take_back` removes such an input, both cores start again from the checkpoint, though no retry is counted. Writes that were still queued come out later, and a flip that hadn't been compared is undone, with no report. Taking back inputs that neither core has read doesn't disturb them.
+
 A flip in one core is found within `lag + check_interval` cycles, unless it no longer matters by then, as when the program has overwritten it.
 
 **Flips in both cores can release a wrong write, with no disagreement.** That happens whenever they leave the cores alike by the next comparison, as the same flip at the same instruction of each does. A flip that hits both in the same cycle can do it too, even in a register that's in use. With `check_interval: 1` it can't, except before the first cycle or just after a retry, when both cores are at the same instruction. A bit that's stuck alike in both cores can get through at any interval.
@@ -133,13 +136,14 @@ bench/main.stet measures 6 to 8 ns for a cycle of both cores, and about 60 ns fo
 
 ## What's proved
 These hold for every program, setting and order of calls.
-- **Faults in just one core, stuck bits included, never change what the program does.** The outputs, the memory and the inputs consumed are those of one undisturbed core that has run `instructions_done()` instructions, so no output is lost or repeated and no input is read twice. The pair only waits, halts or traps where that core would. Both cores may have faults, too, as long as each `run` starts with one core that has no stuck bit and no flip that's still to be compared.
+- **Faults in just one core, stuck bits included, never change what the program does.** The outputs, the memory and the inputs consumed are those of one undisturbed core that has run `instructions_done()` instructions on the inputs that weren't taken back, so no output is lost or repeated and no input is read twice. The pair only waits, halts or traps where that core would. Both cores may have faults, too, as long as each `run` starts with one core that has no stuck bit and no flip that's still to be compared.
 - **A trial whose faults all target the lead, or all the trailing core, is never `:wrong`,** in a list or in a sweep. `run` gives one result for each trial, in order, with that trial's faults.
 - **Only what both cores produce is released,** whatever is flipped. A write is released exactly when the trailing core's effect and registers match the lead's from `lag` cycles before. Memory holds just those stores, and `run` reports just those outputs, once each and in order.
 - **Each disagreement is reported,** with its cycle, both effects and whether it was a safe stop. It releases nothing and consumes no input, and a retry puts both cores at the checkpoint.
-- **The cores never disagree unless a bit was flipped,** by a caller or by being stuck. Within `lag + check_interval` cycles, a comparison covers each flip or a retry undoes it, unless the pair stops first. Each reported delay is from 1 to that many cycles. With no stuck bit, it's the time since a flip that was still to be compared.
+- **The cores never disagree unless a bit was flipped,** by a caller or by being stuck. Within `lag + check_interval` cycles, a comparison covers each flip, or a retry or `take_back` undoes it, unless the pair stops first. Each reported delay is from 1 to that many cycles. With no stuck bit, it's the time since a flip that was still to be compared.
 - **A safe stop comes exactly when there have been more than `max_retries` disagreements with no progress.**
-- After a safe stop, a halt or a trap, `run`, `feed`, `flip`, `stick` and `free` change nothing and release nothing. Until then, each is accepted. A waiting pair stands still, and goes on once it's fed an input.
+- **`take_back` returns the newest inputs that aren't consumed, in order, and the pair no longer has them,** so none comes back twice. It returns `count` of them, or all if there are fewer, and changes nothing if that's none. Both cores go back to the checkpoint exactly when one has read an input that comes back. The cycle, the status, the retries, memory, the stuck bits and the count of consumed inputs stay as they are.
+- After a safe stop, a halt or a trap, `run`, `feed`, `take_back`, `flip`, `stick` and `free` change nothing and release nothing. Until then, each is accepted. A waiting pair stands still, and goes on once it's fed an input.
 - `reset` clears any stop, zeroes memory, the registers and the counts, drops the inputs, and keeps the program, the settings and the stuck bits.
 - Each cycle starts with every stuck bit at its value, and putting those right changes no other bit. `stick` and `free` change whether and how the one bit that they name is stuck, and no register. Nothing else sticks or frees a bit.
 - Each core runs each instruction as the table above says. The lead sees its own queued stores at any lag, the trailing core sees only memory, and both get the inputs in the order they were fed. Between cycles, the queue holds at most `lag` entries.
@@ -155,7 +159,7 @@ The compiler also checks that making a checkpoint or a retry allocates nothing, 
 To read them, start with proved.stet, which states the first rule of the public calls alone. The rest are the claims in lockstep.stet, whose terms history.stet and in_flight.stet define, and those in campaign.stet. Most start from `is_valid`, which `Pair(…)` is proved to make true and every call to keep true.
 
 ## What's only tested
-Random programs, inputs, flips and stuck bits, with lags of up to 300, are compared with a slow pair that copies whole machines, and with a single undisturbed core. Random campaigns are compared with making each trial's faults by hand, a cycle at a time. That, and examples, cover the rest:
+Random programs, inputs, take-backs, flips and stuck bits, with lags of up to 300, are compared with a slow pair that copies whole machines, and with a single undisturbed core. Random campaigns are compared with making each trial's faults by hand, a cycle at a time. That, and examples, cover the rest:
 - That a checkpoint or a retry doesn't copy memory into space that's already there. test/no_copy.stet times each kind against a real copy.
 - The exact timing: how many instructions a number of cycles gets through, when the cores are compared if nothing is written, and that a delay counts from the earliest flip, if there were several.
 - That a stuck bit's flips are timed just as a caller's would be, and so which cycle a delay counts from when a bit is stuck.
