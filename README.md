@@ -136,17 +136,18 @@ bench/main.stet measures 6 to 8 ns for a cycle of both cores, and about 60 ns fo
 
 ## What's proved
 These hold for every program, setting and order of calls.
-- **Faults in just one core, stuck bits included, never change what the program does.** The outputs, the memory and the inputs consumed are those of one undisturbed core that has run `instructions_done()` instructions on the inputs that weren't taken back, so no output is lost or repeated and no input is read twice. The pair only waits, halts or traps where that core would. Both cores may have faults, too, as long as each `run` starts with one core that has no stuck bit and no flip that's still to be compared.
-- **A trial whose faults all target the lead, or all the trailing core, is never `:wrong`,** in a list or in a sweep. `run` gives one result for each trial, in order, with that trial's faults.
+- **Faults in just one core, stuck bits included, never change what the program does.** Take one undisturbed core, give it the inputs that weren't taken back, and run it for `instructions_done()` instructions. Since its last reset, the pair has sent the same outputs, consumed the same inputs and left the same memory. So no output is skipped or repeated, and no input is consumed twice. The pair only waits, halts or traps where that core would. This also holds if the cores take turns to have faults, as long as each `run` starts with one core that has no stuck bit and no flip that's still to be compared.
+- **A trial whose faults all target the lead, or all the trailing core, is never `:wrong`,** in a list or in a sweep. A campaign's `run` gives one result for each trial, in order, with that trial's faults.
 - **Only what both cores produce is released,** whatever is flipped. A write is released exactly when the trailing core's effect and registers match the lead's from `lag` cycles before. Memory holds just those stores, and `run` reports just those outputs, once each and in order.
 - **Each disagreement is reported,** with its cycle, both effects and whether it was a safe stop. It releases nothing and consumes no input, and a retry puts both cores at the checkpoint.
-- **The cores never disagree unless a bit was flipped,** by a caller or by being stuck. Within `lag + check_interval` cycles, a comparison covers each flip, or a retry or `take_back` undoes it, unless the pair stops first. Each reported delay is from 1 to that many cycles. With no stuck bit, it's the time since a flip that was still to be compared.
+- **The cores never disagree unless a bit was flipped,** by a caller or by being stuck.
+- **Each flip is compared or undone within `lag + check_interval` cycles,** unless the pair stops first. Each reported delay is from 1 to that many cycles. With no stuck bit, it's the time since a flip that was still to be compared.
 - **A safe stop comes exactly when there have been more than `max_retries` disagreements with no progress.**
 - **`take_back` returns the newest inputs that aren't consumed, in order, and the pair no longer has them,** so none comes back twice. It returns `count` of them, or all if there are fewer, and changes nothing if that's none. Both cores go back to the checkpoint exactly when one has read an input that comes back. The cycle, the status, the retries, memory, the stuck bits and the count of consumed inputs stay as they are.
-- After a safe stop, a halt or a trap, `run`, `feed`, `take_back`, `flip`, `stick` and `free` change nothing and release nothing. Until then, each is accepted. A waiting pair stands still, and goes on once it's fed an input.
+- After a safe stop, a halt or a trap, `run`, `feed`, `take_back`, `flip`, `stick` and `free` change nothing and release nothing. Until then, each is accepted. A waiting pair stands still, and is `:running` again once it's fed an input.
 - `reset` clears any stop, zeroes memory, the registers and the counts, drops the inputs, and keeps the program, the settings and the stuck bits.
-- Each cycle starts with every stuck bit at its value, and putting those right changes no other bit. `stick` and `free` change whether and how the one bit that they name is stuck, and no register. Nothing else sticks or frees a bit.
-- Each core runs each instruction as the table above says. The lead sees its own queued stores at any lag, the trailing core sees only memory, and both get the inputs in the order they were fed. Between cycles, the queue holds at most `lag` entries.
+- Before each cycle, every stuck bit is set to the value that it's stuck at, and no other bit changes. `stick` and `free` affect only the bit that they name, and leave the registers as they are. Nothing else sticks or frees a bit.
+- Each instruction that a core runs does what the table above says. The lead sees its own queued stores at any lag, the trailing core sees only memory, and both get the inputs in the order they were fed. Between cycles, the queue holds at most `lag` entries.
 - `flip` changes the one bit that it names, and a program that `encode` wrote loads as the same instructions, if there are at most 65,536.
 
 The compiler also checks that making a checkpoint or a retry allocates nothing, apart from adding to the report.
@@ -154,7 +155,8 @@ The compiler also checks that making a checkpoint or a retry allocates nothing, 
 ### Where the proofs stop
 - They compare the cores with machine/meaning.stet, which is the table above written out by hand. A mistake in both it and the core would only show in the tests.
 - They're about calls that return. The counts of cycles, instructions, inputs and a trial's retries are checked for overflow at run time, and would panic past 2^56.
-- The first rule says that whatever was done is right, and not how much is done in a given time. Enough flips can always force a safe stop, or make a trial late.
+- They don't say that the pair gets anything done, even with no faults. That the lead reads an input when there is one, and doesn't go on waiting, is only tested. Enough flips can always force a safe stop or make a trial late, and repeated `take_back` calls can keep a queued write from ever coming out.
+- Going back to the checkpoint undoes any flip that hadn't been compared. That only a retry or `take_back` sends the cores back is only tested.
 
 To read them, start with proved.stet, which states the first rule of the public calls alone. The rest are the claims in lockstep.stet, whose terms history.stet and in_flight.stet define, and those in campaign.stet. Most start from `is_valid`, which `Pair(…)` is proved to make true and every call to keep true.
 
