@@ -23,3 +23,24 @@ README.md or NOTES.md names each of these, so they aren't counted as bugs. The f
 - **A long deadline costs memory as well as time.** A campaign on `[:output(:r1, 1), :jump(0)]` with a deadline of 200 million uses 1.1 GB before it's refused. README.md warns only of faults that make a program loop.
 
 The gaps that the owner has already settled are as described: 376 of the pump's 4,736 flips in both cores are wrong at the default interval, and a pump that's reset and fed again repeats its doses.
+
+## 2027-01-07, a second look at the same code
+No new bug was found. Bug 1 above is still open, and its input still delivers 130. The pump is the demo's, the doubler is README.md's, and settings are the defaults unless they're given.
+
+### What was tried
+All of it was from a separate project that adds the package, apart from the benchmark.
+- A known answer: a program that sorts its inputs, with many ties, a subroutine and addresses that wrap. It ran 20,000 times with random settings, feeds, take-backs and flips in one core at a time. Each run sent the sorted list, or a beginning of it before a safe stop.
+- Two ways to do the same thing, 30,000 times: a new pair or a reset one, one feed or several, one run or a cycle at a time, and with or without feeding and at once taking back. Reports, registers and counts were the same, and running a copy never touched the original.
+- Flips in both cores at `check_interval: 1`, with lags of 1 to 4, on the pump and the doubler. No single one after cycle 0 was wrong. For the 382,000 trials that flip the same bit twice, see below.
+- Sweeps of every target and kind, with deadlines of up to a million, and one on the longest program. None took 3 seconds. Thirty-six tasks that shared a campaign each got the results that it gives alone.
+- Every opcode with every byte of registers, and programs that are cut off or just too long. Each was loaded or refused as NOTES.md says.
+- Changing the status, the retries, the settings or memory from outside the package. None of it compiles. The caller passes `stet release`, and the package's claims prove there too.
+- The benchmark before and after `take_back` was added. The times are the same, as the ticket asks.
+
+### For the owner to decide
+Each of these follows from a rule in README.md or NOTES.md, so they aren't counted as bugs.
+- **A wrong write to memory doesn't make a trial wrong or dangerous, though it can cause an overdose later.** Feed the pump 60 and 35, and flip bit 4 of r2 in both cores at cycle 16. It stores a total of 79 in place of 95, and a campaign calls that `:latent` and not dangerous. Made by hand, the same fault lets a further dose of 20 through, for 115 against a limit of 100. Of the 796 latent trials in that sweep, 114 would deliver that dose, and the coverage counts none of them.
+- **At `check_interval: 1`, two flips in a row get through, because the retry for the first lines the cores up for the second.** Feed the pump 60 and 70, and flip bit 7 of r3 in both cores at cycle 11 and again at cycle 12. It reports one retry, and then delivers 130. Of the 85,248 ways to flip one bit twice in both cores of the demo's run, after cycle 0, 2,047 are wrong. A sweep can't show this, since it makes one fault at a time.
+- **Two such flips can get through with no retry as well.** At that interval, feed the doubler 21 and 50, and flip bit 0 of r1 in both cores at cycles 2 and 4. It sends 43 with no disagreement. That's the same flip at the same instruction of each core, which README.md warns of, but its next sentences read as if this interval stopped it.
+- **After a safe stop, a consumed dose may never have been delivered.** Feed the pump 20 and 35, run 10 cycles, stick bit 0 of the trailing core's r5 at 1, and run. It stops with 1 input consumed and a total of 20, and the motor has had nothing. A caller who resets and feeds what comes after `inputs_consumed()` skips that dose.
+- **A long `check_interval` lets a stuck bit fill memory.** On the doubler with an interval of a billion and a deadline of 100 million, one trial with bit 0 of `:pc` stuck at 1 in both cores uses 1.8 GB. At the default interval it uses 2 MB. README.md says that each flip is kept until it's compared, but warns only of the time at long lags.
