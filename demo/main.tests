@@ -1,6 +1,6 @@
 import system { FakeLog, FakeStdout }
 
-import lockstep { Output, Stopped }
+import lockstep { Output, Side, Stopped }
 
 test "the pump gives the right doses under every single flip in one core, and stops on a stuck bit" {
   var stdout = FakeStdout.new()
@@ -49,4 +49,23 @@ test "a halted pump gives no request back, and a reset drops them" {
 
   pump.reset()
   expect pump.take_back(1) == []
+}
+
+fn pump_with(doses: [u16], settings: Settings) -> Pair {
+  var pump = Pair(pump_program(), settings)
+  pump.feed(doses)
+  pump
+}
+
+test "a flip in both cores just after a correction is found, if they're compared in every cycle" {
+  var pump = pump_with([60, 35], Settings { check_interval: 1 })
+  expect pump.run(11).outputs == [Output { cycle: 11, device: motor, value: 60 }]
+  expect pump.take_back(1) == [35]
+  pump.feed([70])
+  for side in Side.all { pump.flip(side, :r3, 7) }
+
+  report = pump.run(deadline)
+  expect report.outputs.map(output => (output.device, output.value)) == [(alarm, 60)]
+  expect report.retries() == 1
+  expect pump.status == :halted and pump.read(0) == 60 and pump.inputs_consumed() == 2
 }
