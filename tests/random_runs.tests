@@ -216,7 +216,11 @@ test "flips in just one core never change what the program does" (seed: u64, sid
     }
   }
 
-  // One core that nobody disturbs, run just as far.
+  expect_undisturbed(pair, program, inputs, outputs)
+}
+
+// Compares the pair with one core that nobody disturbs, run just as far.
+fn expect_undisturbed(pair: Pair, program: [Instruction], inputs: [u16], outputs: [Output]) {
   var machine = Machine {}, expected = List<(u16, u16)>()
   for _ in 0..pair.instructions_done() {
     if machine.step(program, inputs) is :output(device, value) { expected.push((device, value)) }
@@ -230,4 +234,48 @@ test "flips in just one core never change what the program does" (seed: u64, sid
     :halted => expect machine.step(program, inputs) == :halt
     :trapped => expect machine.step(program, inputs) == :trap
   }
+}
+
+// A short loop that often reads an input, so that a core has often read the one that comes back.
+fn reading_program(edit rng: Rng) -> List<Instruction> {
+  var program = tangled_program(edit rng)
+  for _ in 0..rng.between(1, 3) {
+    program.insert(rng.below(program.size), :input(random_register(edit rng)))
+  }
+
+  program
+}
+
+test "at an interval of 1, one flip in both cores at a time changes nothing" (seed: u64) {
+  var rng = random.new(seed)
+  program = reading_program(edit rng)
+  settings = Settings { lag: rng.between(1, 6), check_interval: 1 }
+  var pair = Pair(encode(program), settings), inputs = List<u16>(), outputs = List<Output>()
+
+  // The promise leaves out cycle 0, a retry's cycle, and the time until an earlier flip is
+  // compared.
+  var safe_from = 1
+  for _ in 0..300 {
+    if pair.has_stopped() { break }
+    match rng.below(4) {
+      0 => {
+        inputs.push(u16(rng.below(65_536)))
+        pair.feed(inputs.last_items(1))
+      }
+      1 => inputs.truncate(inputs.size - pair.take_back(rng.between(1, 3)).size)
+      2 if pair.cycle >= safe_from => {
+        register = Register.all[rng.below(8)]
+        bit = Bit(rng.below(16))
+        for side in Side.all { pair.flip(side, register, bit) }
+        safe_from = pair.cycle + settings.lag + 1
+      }
+      else => {
+        report = pair.run(rng.between(1, 4))
+        outputs.extend(report.outputs)
+        for found in report.disagreements { safe_from = max(safe_from, found.cycle + 1) }
+      }
+    }
+  }
+
+  expect_undisturbed(pair, program, inputs, outputs)
 }
