@@ -13,6 +13,7 @@
 7. A checkpoint or a retry never copies memory.
 8. A trial's result is what making its faults by hand on a new pair gives, whatever other trials the campaign has.
 9. What's taken back is the newest of what was fed and isn't consumed, in order. No input comes back twice, and none that came back has any part in what the program does.
+10. At a check interval of 1, a single flip that hits both cores in one cycle never releases a wrong write, except before the first cycle or just after a retry.
 
 ## Other rules
 - Registers are compared along with each write, and every `check_interval` cycles when there is none. That's 16 by default. A flip that the program overwrites before then is never noticed.
@@ -33,7 +34,7 @@
 ### Taking inputs back
 - A count above what's left takes all of it, whichever feeds it came in. If nothing comes back, nothing changes. A stopped pair refuses the call, even with a count of 0.
 - Taking back runs no cycle, and neither uses nor earns a retry. It leaves memory, the stuck bits, the count of consumed inputs and the status. So a pair that a feed woke up stays running until it finds that it has no input.
-- If either core has read an input that comes back, both start again from the checkpoint, with a retry's timing but no disagreement. That undoes any flip that hadn't been compared yet. Otherwise the cores go on undisturbed.
+- If either core has read an input that comes back, both start again from the checkpoint, with no disagreement. The lead takes its first step at once, which no stuck bit affects. That undoes any flip that hadn't been compared yet. Otherwise the cores go on undisturbed.
 
 ### Stuck bits
 - Before each cycle that runs, a stuck bit with the other value is flipped, exactly as if the caller had flipped it then. So sticking, waiting and resetting flip nothing, and between cycles the bit can show the other value.

@@ -110,7 +110,7 @@ So a core can have read an input that isn't consumed yet. If `take_back` removes
 
 A flip in one core is found within `lag + check_interval` cycles, unless it no longer matters by then, as when the program has overwritten it.
 
-**Flips in both cores can release a wrong write, with no disagreement.** That happens whenever they leave the cores alike by the next comparison, as the same flip at the same instruction of each does. A flip that hits both in the same cycle can do it too, even in a register that's in use. With `check_interval: 1` it can't, except before the first cycle or just after a retry, when both cores are at the same instruction. A bit that's stuck alike in both cores can get through at any interval.
+**Flips in both cores can release a wrong write, with no disagreement.** That happens whenever they leave the cores alike by the next comparison, as the same flip at the same instruction of each does. A flip that hits both in the same cycle can do it too, even in a register that's in use. With `check_interval: 1`, one such flip can't, except before the first cycle or just after a retry, when both cores are at the same instruction. Taking inputs back is no exception. **That promise is for one flip, and two can get through:** the second can come just after the first one's retry, or meet the trailing core at the instruction where the first met the lead. A bit that's stuck alike in both cores can get through at any interval.
 
 ## The cores
 Each has eight 16-bit registers, `:r0` to `:r6` and the program counter `:pc`, which counts instructions. They share 65,536 words of memory, and a separate read-only program of up to 65,536 instructions. Everything starts at 0, each instruction takes one cycle, and arithmetic is unsigned and wraps.

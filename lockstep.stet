@@ -218,14 +218,16 @@ pub fn Pair.take_back(edit self, count: Size) -> List<u16> fails Stopped {
       ..old self,
       inputs: @inputs,
       fed: @fed,
-      lead: old @checkpoint,
+      lead: @lead,
       trail: old @checkpoint,
       queue: @queue,
       in_flight: @in_flight,
       unchecked_flips: [],
-      head_start: @settings.lag,
-      until_check: @settings.check_interval,
-    }) and @queue.is_empty()
+      head_start: @settings.lag - 1,
+      until_check: @until_check,
+    })
+      and @in_flight.size == 1
+      and @lead_before(0).state == @checkpoint.state()
   } else {
     identical(self, Pair { ..old self, inputs: @inputs, fed: @fed })
   }
@@ -237,7 +239,7 @@ pub fn Pair.take_back(edit self, count: Size) -> List<u16> fails Stopped {
 
   // A core that went on with such an input would act on it, or disagree with the other for no
   // fault. The trailing core can be the one that has read more, after a flip.
-  if max(@lead.inputs_read, @trail.inputs_read) - @checkpoint.inputs_read > kept { @rewind() }
+  was_read = max(@lead.inputs_read, @trail.inputs_read) - @checkpoint.inputs_read > kept
 
   // What the checkpoint and the cores have done didn't depend on the inputs that they never read.
   spec remaining = @fed.first_items(@inputs_consumed() + kept)
@@ -247,7 +249,17 @@ pub fn Pair.take_back(edit self, count: Size) -> List<u16> fails Stopped {
   }
 
   @fed = proof_only(remaining)
-  split_off(edit @inputs, kept)
+  taken = split_off(edit @inputs, kept)
+  if was_read { @restart_apart() }
+  taken
+}
+
+// Starts both cores again from the checkpoint, with the lead's first step already taken. If they
+// were left at the same instruction, a flip that hit both would leave them alike.
+fn Pair.restart_apart(edit self) {
+  @rewind()
+  @step_lead()
+  @head_start -= 1
 }
 
 // Removes all but the first `kept` inputs, and returns them in order.

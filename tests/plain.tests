@@ -113,7 +113,11 @@ pub fn PlainPair.take_back(edit self, count: Int) -> List<u16> {
     if @inputs.pop() is some(newest) { taken.insert(0, newest) }
   }
 
-  if @lead.inputs_read > @inputs.size or @trail.inputs_read > @inputs.size { @start_again() }
+  if @lead.inputs_read > @inputs.size or @trail.inputs_read > @inputs.size {
+    @start_again()
+    @step_lead()
+  }
+
   taken
 }
 
@@ -154,12 +158,16 @@ fn PlainPair.tick(edit self, edit report: Report) {
   }
 
   @cycle += 1
+  @step_lead()
+  if @trail_steps() > 0 { @follow(@history.steps[@trail_steps() - 1], edit report) }
+}
+
+fn PlainPair.step_lead(edit self) {
   effect = @lead.step(@program, @inputs)
   last_compared = @history.steps.find_last_where(step => step.is_compared) else -1
   is_compared =
     effect != :nothing or @history.steps.size - last_compared == @settings.check_interval
   @history.steps.push(LeadStep { effect, machine: @lead, is_compared })
-  if @trail_steps() > 0 { @follow(@history.steps[@trail_steps() - 1], edit report) }
 }
 
 fn PlainPair.follow(edit self, lead: LeadStep, edit report: Report) {

@@ -67,8 +67,8 @@ test "an input that the cores have read comes back until it's consumed" {
   expect pair.cycle == cycle and pair.inputs_consumed() == 1
 
   pair.feed([8])
-  expect pair.run(100) == sent([(cycle + 6, 16)])
-  expect_waiting(pair, cycle: cycle + 8, consumed: 2)
+  expect pair.run(100) == sent([(cycle + 5, 16)])
+  expect_waiting(pair, cycle: cycle + 7, consumed: 2)
 }
 
 test "whenever inputs are corrected, the total is of just those that stayed" {
