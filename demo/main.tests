@@ -69,3 +69,26 @@ test "a flip in both cores just after a correction is found, if they're compared
   expect report.retries() == 1
   expect pump.status == :halted and pump.read(0) == 60 and pump.inputs_consumed() == 2
 }
+
+test "canceling a later dose doesn't hold back an earlier one" {
+  var pump = pump_with([20, 35], Settings { lag: 4 })
+  expect pump.run(11) == Report {}
+  expect pump.take_back(1) == [35]
+  expect pump.run(deadline) == Report { outputs: [Output { cycle: 13, device: motor, value: 20 }] }
+  expect pump.status == :waiting and pump.read(0) == 20 and pump.inputs_consumed() == 1
+}
+
+test "nor does correcting it again and again" {
+  var pump = pump_with([20, 35], Settings { lag: 4 }), outputs = List<Output>()
+  expect pump.run(12) == Report {}
+  for _ in 0..1000 {
+    _ = pump.take_back(1)
+    pump.feed([30])
+    report = pump.run(4)
+    expect report.disagreements == []
+    outputs.extend(report.outputs)
+  }
+
+  expect outputs.first() == Output { cycle: 13, device: motor, value: 20 }
+  expect outputs.all(output => output.value != 35)
+}

@@ -71,6 +71,14 @@ test "an input that the cores have read comes back until it's consumed" {
   expect_waiting(pair, cycle: cycle + 7, consumed: 2)
 }
 
+test "the writes that are queued before the read keep their cycles" {
+  var pair = doubler_with([21, 50, 7], Settings { lag: 8 })
+  expect pair.run(9) == sent([])
+  expect pair.take_back(1) == [7]
+  expect pair.run(100) == sent([(11, 42), (15, 100)])
+  expect pair.status == :waiting and pair.inputs_consumed() == 2
+}
+
 test "whenever inputs are corrected, the total is of just those that stayed" {
   settings = Settings { lag: each(1, 2, 9, 40), check_interval: each(1, 16) }
   for cycle in 0..70 {
