@@ -279,3 +279,52 @@ test "at an interval of 1, one flip in both cores at a time changes nothing" (se
 
   expect_undisturbed(pair, program, inputs, outputs)
 }
+
+// For each write that one core makes before it runs out of these inputs, how many instructions it
+// has then run.
+fn write_positions(program: [Instruction], inputs: [u16], cycles: Int) -> List<Int> {
+  var machine = Machine {}, positions = List<Int>()
+  for _ in 0..cycles {
+    if machine.step(program, inputs) is :store(_, _) | :output(_, _) {
+      positions.push(machine.instructions_done)
+    }
+  }
+
+  positions
+}
+
+// Runs a copy of the pair, and returns the cycle in which each of those writes is released.
+fn release_cycles(take pair: Pair, positions: [Int], cycles: Int) -> List<(Int, Size)> {
+  var released = List<(Int, Size)>()
+  for _ in 0..cycles {
+    done = pair.instructions_done()
+    expect pair.run(1).disagreements == []
+    if pair.instructions_done() > done and positions.has(pair.instructions_done()) {
+      released.push((pair.instructions_done(), pair.cycle))
+    }
+  }
+
+  released
+}
+
+test "with no faults, taking back moves no write that comes before what's taken back" (seed: u64) {
+  var rng = random.new(seed)
+  program = reading_program(edit rng)
+  settings = Settings { lag: rng.between(1, each(6, 40)), check_interval: rng.between(1, 12) }
+  var pair = Pair(encode(program), settings), inputs = List<u16>()
+  for _ in 0..20 {
+    for _ in 0..rng.below(4) {
+      inputs.push(u16(rng.below(65_536)))
+      pair.feed(inputs.last_items(1))
+    }
+
+    _ = pair.run(rng.below(12))
+    if pair.has_stopped() { break }
+
+    untouched = pair
+    inputs.truncate(inputs.size - pair.take_back(rng.between(1, 3)).size)
+    cycles = 2 * settings.lag + 20
+    positions = write_positions(program, inputs, pair.cycle + cycles)
+    expect release_cycles(pair, positions, cycles) == release_cycles(untouched, positions, cycles)
+  }
+}
