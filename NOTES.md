@@ -1,8 +1,5 @@
 # Notes
 
-## Open questions about the spec
-- Should an input come back if a core has read it, but it isn't consumed yet? The ticket's words say so, and none of its cases has one. So it does, and both cores go back to the checkpoint. That delays any write that was still queued, and undoes any flip that hadn't been compared, with no report. The other choice is to keep such an input, and then a canceled dose would still be delivered.
-
 ## Rules that must always hold
 1. Nothing reaches memory or a device until both cores have produced it identically.
 2. A retry never repeats an output, and never loses one.
@@ -14,6 +11,7 @@
 8. A trial's result is what making its faults by hand on a new pair gives, whatever other trials the campaign has.
 9. What's taken back is the newest of what was fed and isn't consumed, in order. No input comes back twice, and none that came back has any part in what the program does.
 10. At a check interval of 1, a single flip that hits both cores in one cycle never releases a wrong write, except before the first cycle or just after a retry.
+11. With no faults, taking back never moves a write that comes before the inputs taken back.
 
 ## Other rules
 - Registers are compared along with each write, and every `check_interval` cycles when there is none. That's 16 by default. A flip that the program overwrites before then is never noticed.
@@ -34,7 +32,9 @@
 ### Taking inputs back
 - A count above what's left takes all of it, whichever feeds it came in. If nothing comes back, nothing changes. A stopped pair refuses the call, even with a count of 0.
 - Taking back runs no cycle, and neither uses nor earns a retry. It leaves memory, the stuck bits, the count of consumed inputs and the status. So a pair that a feed woke up stays running until it finds that it has no input.
-- If either core has read an input that comes back, both start again from the checkpoint, with no disagreement. The lead takes its first step at once, which no stuck bit affects. That undoes any flip that hadn't been compared yet. Otherwise the cores go on undisturbed.
+- If the lead has read an input that comes back, it goes back to the last point that it queued before the read, and the flips that it has had since then are undone. The trailing core goes on to that point, and then sits out the cycles that the lead lost.
+- If no such point is still queued, or the trailing core has read that input, both start again from the checkpoint, and every flip that hadn't been compared is undone. The lead takes its first step at once, which no stuck bit affects.
+- Neither is a disagreement, and a flip that's undone isn't reported. If no core has read an input that comes back, they go on undisturbed.
 
 ### Stuck bits
 - Before each cycle that runs, a stuck bit with the other value is flipped, exactly as if the caller had flipped it then. So sticking, waiting and resetting flip nothing, and between cycles the bit can show the other value.

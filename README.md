@@ -106,7 +106,7 @@ A sweep has 128 trials for each cycle of the reference, so its time grows with t
 ## How it checks itself
 The lead queues each store, output, wait, halt and trap, along with its registers. When the trailing core gets there, both the effect and the registers have to match. Then the write is released, and those registers become the checkpoint: 32 bytes, with two counts. Memory and the devices are always at the checkpoint, so a retry just empties the queue and reloads both cores. Inputs stay recorded until the checkpoint passes them, and a retry reads them from that record.
 
-So a core can have read an input that isn't consumed yet. If `take_back` removes such an input, both cores start again from the checkpoint, though no retry is counted. Writes that were still queued come out later, and a flip that hadn't been compared is undone, with no report. Taking back inputs that neither core has read doesn't disturb them.
+So a core can have read an input that isn't consumed yet. If `take_back` removes such an input, the lead goes back to the last entry that it queued before the read, so each write up to there comes out in the cycle when it was due. If there's no such entry, or the trailing core has read the input too, both start again from the checkpoint, with the lead one step ahead. No retry is counted. What follows the read can come later than it would have, and a flip can be undone with no report. Taking back inputs that neither core has read doesn't disturb them.
 
 A flip in one core is found within `lag + check_interval` cycles, unless it no longer matters by then, as when the program has overwritten it.
 
@@ -155,7 +155,7 @@ The compiler also checks that making a checkpoint or a retry allocates nothing, 
 ### Where the proofs stop
 - They compare the cores with machine/meaning.stet, which is the table above written out by hand. A mistake in both it and the core would only show in the tests.
 - They're about calls that return. The counts of cycles, instructions, inputs and a trial's retries are checked for overflow at run time, and would panic past 2^56.
-- They don't say that the pair gets anything done, even with no faults. That the lead reads an input when there is one, and doesn't go on waiting, is only tested. Enough flips can always force a safe stop or make a trial late, and repeated `take_back` calls can keep a queued write from ever coming out.
+- They don't say that the pair gets anything done, even with no faults. That the lead reads an input when there is one, and doesn't go on waiting, is only tested. Enough flips can always force a safe stop or make a trial late.
 - Going back to the checkpoint undoes any flip that hadn't been compared. That only a retry or `take_back` sends the cores back is only tested.
 
 To read them, start with proved.stet, which states the first rule of the public calls alone. The rest are the claims in lockstep.stet, whose terms history.stet and in_flight.stet define, and those in campaign.stet. Most start from `is_valid`, which `Pair(…)` is proved to make true and every call to keep true.

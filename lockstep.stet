@@ -73,7 +73,13 @@ Stopped is Shown {
 }
 
 // What the lead asked for in one cycle, and how that cycle left it.
-type Proposal { cycle: Size, effect: Effect, state: Core }
+type Proposal {
+  cycle: Size,
+  effect: Effect,
+  state: Core,
+  // How many of the lead's next cycles `take_back` has undone. The trailing core sits them out.
+  undone: Size = 0,
+}
 
 // A flip that was made after this cycle, and that no comparison has covered yet.
 type Flip { cycle: Size, side: Side }
@@ -198,8 +204,8 @@ pub fn Pair.feed(edit self, values: [u16]) fails Stopped {
 }
 
 // Removes the newest `count` inputs that aren't consumed yet, or all of them if there are fewer,
-// and returns them in the order they were fed. If a core has already read one of them, both cores
-// go back to the checkpoint, which uses no retry.
+// and returns them in the order they were fed. A core that has already read one of them goes back
+// to before the read, which uses no retry. The writes that are queued before it keep their cycles.
 pub fn Pair.take_back(edit self, count: Size) -> List<u16> fails Stopped {
   claim fails == (old self).has_stopped()
   claim if fails or result.is_empty() { identical(self, old self) }
@@ -212,22 +218,20 @@ pub fn Pair.take_back(edit self, count: Size) -> List<u16> fails Stopped {
   // No core goes on with an input that came back.
   claim if succeeds and not result.is_empty() { not @has_read_past(@inputs.size) }
 
-  // Nothing else changes, except that the cores start again if they have to.
+  // Nothing else changes, except that the cores go back if they have to.
   claim if succeeds and not result.is_empty() and (old self).has_read_past(@inputs.size) {
     identical(self, Pair {
       ..old self,
       inputs: @inputs,
       fed: @fed,
       lead: @lead,
-      trail: old @checkpoint,
+      trail: @trail,
       queue: @queue,
       in_flight: @in_flight,
-      unchecked_flips: [],
-      head_start: @settings.lag - 1,
+      unchecked_flips: @unchecked_flips,
+      head_start: @head_start,
       until_check: @until_check,
     })
-      and @in_flight.size == 1
-      and @lead_before(0).state == @checkpoint.state()
   } else {
     identical(self, Pair { ..old self, inputs: @inputs, fed: @fed })
   }
@@ -236,10 +240,6 @@ pub fn Pair.take_back(edit self, count: Size) -> List<u16> fails Stopped {
   if count == 0 or @inputs.is_empty() { return [] }
 
   kept = max(@inputs.size - count, 0)
-
-  // A core that went on with such an input would act on it, or disagree with the other for no
-  // fault. The trailing core can be the one that has read more, after a flip.
-  was_read = max(@lead.inputs_read, @trail.inputs_read) - @checkpoint.inputs_read > kept
 
   // What the checkpoint and the cores have done didn't depend on the inputs that they never read.
   spec remaining = @fed.first_items(@inputs_consumed() + kept)
@@ -250,8 +250,33 @@ pub fn Pair.take_back(edit self, count: Size) -> List<u16> fails Stopped {
 
   @fed = proof_only(remaining)
   taken = split_off(edit @inputs, kept)
-  if was_read { @restart_apart() }
+
+  // A core that went on with such an input would act on it, or disagree with the other for no
+  // fault. The trailing core can be the one that has read more, after a flip.
+  if @has_lost_input(@trail) {
+    @restart_apart()
+  } else if @has_lost_input(@lead) {
+    @send_lead_back()
+  }
+
   taken
+}
+
+// Says whether a core has read an input that the pair no longer has.
+fn Pair.has_lost_input(self, core: Core) -> Bool {
+  core.inputs_read - @checkpoint.inputs_read > @inputs.size
+}
+
+// Puts the lead at its last proposal from before it read a lost input. Every write is a proposal,
+// so each one that came before the read stays in the queue.
+fn Pair.send_lead_back(edit self) {
+  while @queue.last() is some(newest) and @has_lost_input(newest.state) { @queue.pop_back() }
+  edit last = @queue.last() else return @restart_apart()
+
+  last.undone = @cycle - last.cycle
+  @lead = last.state
+  @until_check = @settings.check_interval
+  @unchecked_flips.retain(flip => flip.side == :trail or flip.cycle < last.cycle)
 }
 
 // Starts both cores again from the checkpoint, with the lead's first step already taken. If they
@@ -755,6 +780,7 @@ fn Pair.compare(edit self, effect: Effect, edit report: Report) {
   // A write that matches isn't enough. The checkpoint has to move past it, or a retry would repeat
   // it, and a checkpoint is only sound if the registers match too.
   if proposal.effect == effect and proposal.state == @trail {
+    @head_start = proposal.undone
     @queue.pop_front()
     if @commit(effect) is some(output) { report.outputs.push(output) }
 

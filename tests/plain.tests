@@ -73,11 +73,11 @@ pub fn Machine.step(edit self, program: [Instruction], inputs: [u16]) -> Effect 
   :nothing
 }
 
-// One cycle of the lead.
-data LeadStep { effect: Effect, machine: Machine, is_compared: Bool }
+// One cycle of the lead. The trailing core doesn't repeat one that was undone.
+data LeadStep { effect: Effect, machine: Machine, is_compared: Bool, is_undone: Bool = false }
 
 // A flip, and how many steps its core had taken since the last retry.
-data PlainFlip { cycle: Int, steps_before: Int }
+data PlainFlip { side: Side, cycle: Int, steps_before: Int }
 
 // A pair with no queue. It keeps every input and every step of the lead since the last retry, and
 // its checkpoint is a copy of a whole machine.
@@ -113,17 +113,30 @@ pub fn PlainPair.take_back(edit self, count: Int) -> List<u16> {
     if @inputs.pop() is some(newest) { taken.insert(0, newest) }
   }
 
-  if @lead.inputs_read > @inputs.size or @trail.inputs_read > @inputs.size {
+  if @lead.inputs_read > @inputs.size or @trail.inputs_read > @inputs.size { @undo_read() }
+  taken
+}
+
+// Whatever is still to be compared from before the read stays as it is.
+fn PlainPair.undo_read(edit self) {
+  last_kept = @history.steps.find_last_where(step => {
+    step.is_compared and not step.is_undone and step.machine.inputs_read <= @inputs.size
+  }) else -1
+
+  if last_kept < @trail_steps() or @trail.inputs_read > @inputs.size {
     @start_again()
     @step_lead()
+    return
   }
 
-  taken
+  @lead = @history.steps[last_kept].machine
+  for edit step in @history.steps[last_kept + 1..] { step.is_undone = true }
+  @history.flips.retain(flip => flip.side == :trail or flip.steps_before <= last_kept)
 }
 
 pub fn PlainPair.flip(edit self, side: Side, register: Register, bit: Bit) {
   steps_before = if side == :lead { @history.steps.size } else { @trail_steps() }
-  @history.flips.push(PlainFlip { cycle: @cycle, steps_before })
+  @history.flips.push(PlainFlip { side, cycle: @cycle, steps_before })
   edit machine = if side == :lead { @lead } else { @trail }
   machine.flip(register, bit)
 }
@@ -164,13 +177,14 @@ fn PlainPair.tick(edit self, edit report: Report) {
 
 fn PlainPair.step_lead(edit self) {
   effect = @lead.step(@program, @inputs)
-  last_compared = @history.steps.find_last_where(step => step.is_compared) else -1
+  last_compared = @history.steps.find_last_where(step => step.is_compared or step.is_undone) else -1
   is_compared =
     effect != :nothing or @history.steps.size - last_compared == @settings.check_interval
   @history.steps.push(LeadStep { effect, machine: @lead, is_compared })
 }
 
 fn PlainPair.follow(edit self, lead: LeadStep, edit report: Report) {
+  if lead.is_undone { return }
   effect = @trail.step(@program, if lead.effect == :wait { @inputs[..0] } else { @inputs[..] })
   if effect == :nothing and not lead.is_compared { return }
   if effect != lead.effect or @trail != lead.machine {
