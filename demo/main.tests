@@ -1,6 +1,7 @@
 import system { FakeLog, FakeStdout }
 
 import lockstep { Output, Side, Stopped }
+import lockstep/campaign { Fault, Outcome }
 
 test "the pump gives the right doses under every single flip in one core, and stops on a stuck bit" {
   var stdout = FakeStdout.new()
@@ -91,4 +92,16 @@ test "nor does correcting it again and again" {
 
   expect outputs.first() == Output { cycle: 13, device: motor, value: 20 }
   expect outputs.all(output => output.value != 35)
+}
+
+test "a trial that ends with a wrong total is wrong, and a flip that would cause one is dangerous" {
+  in_total = Fault { cycle: 16, target: :both, register: :r2, bit: 4, kind: :flip }
+  unused = Fault { cycle: 0, target: :both, register: :r5, bit: 0, kind: :flip }
+  pump = Campaign(pump_program(), Settings {}, [60, 35], deadline)
+  trials = pump.run([[in_total], [Fault { ..in_total, target: :lead }], [unused]]).trials
+
+  expect trials.map(trial => trial.outcome) == [Outcome.wrong, :recovered, :latent]
+  expect trials.map(trial => trial.is_dangerous) == [true, true, false]
+  expect trials[0].last_cycle == 22 and trials[0].retries == 0
+  expect trials[1].last_cycle == 32 and trials[1].retries == 1
 }
