@@ -13,7 +13,13 @@ import ./random_runs { Scale, random_program, random_register, random_settings }
 
 data Setup { program: List<Instruction>, settings: Settings, inputs: List<u16>, deadline: Size }
 
-data Ending { sent: List<(u16, u16)> = [], status: Status = :running, inputs_consumed: Int = 0 }
+data Ending {
+  sent: List<(u16, u16)> = [],
+  status: Status = :running,
+  inputs_consumed: Int = 0,
+  // The words that aren't 0.
+  memory: Map<u16, u16> = Map(),
+}
 
 data HandRun {
   pair: Pair,
@@ -67,6 +73,11 @@ fn Setup.run_pair(self, faults: [Fault]) -> HandRun {
 
   run.ending.status = run.pair.status
   run.ending.inputs_consumed = run.pair.inputs_consumed()
+  for address in 0..65_536 {
+    word = run.pair.read(u16(address))
+    if word != 0 { run.ending.memory[u16(address)] = word }
+  }
+
   run
 }
 
@@ -83,7 +94,8 @@ fn Setup.run_alone(self, faults: [Fault]) -> Ending {
     if effect == :trap { ending.status = :trapped }
   }
 
-  Ending { ..ending, inputs_consumed: machine.inputs_read }
+  machine.memory.retain((_, word) => word != 0)
+  Ending { ..ending, inputs_consumed: machine.inputs_read, memory: machine.memory }
 }
 
 fn is_wrong(ending: Ending, reference: Ending) -> Bool {
@@ -94,15 +106,11 @@ fn is_wrong(ending: Ending, reference: Ending) -> Bool {
   ending.status is :halted | :trapped | :waiting and ending != reference
 }
 
-fn ends_unlike(pair: Pair, reference: Pair) -> Bool {
+fn has_other_registers(pair: Pair, reference: Pair) -> Bool {
   for side in Side.all {
     for register in Register.all {
       if pair.register(side, register) != reference.register(side, register) { return true }
     }
-  }
-
-  for address in 0..65_536 {
-    if pair.read(u16(address)) != reference.read(u16(address)) { return true }
   }
 
   false
@@ -115,7 +123,7 @@ fn Setup.judge(self, faults: [Fault], reference: HandRun) -> TrialResult {
     is_wrong(run.ending, reference.ending),
     run.pair.status == :safe_stop,
     run.pair.status == :running,
-    ends_unlike(run.pair, reference.pair),
+    has_other_registers(run.pair, reference.pair),
     run.disagreements.size > 0,
     run.flips > 0,
   ]
