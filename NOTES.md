@@ -47,7 +47,7 @@
 - Each trial, and a reference with no faults, runs on a new pair until it halts, traps, waits, stops safely or reaches the deadline. If the reference is still running then, the campaign is refused.
 - A trial's outcome is the first that fits of wrong, stopped, late, latent, recovered, masked and dormant. So a trial with faults in one core can be late, and one that retried can be latent.
 - A trial is dangerous if it's wrong, or if one core alone would be wrong or late, with the same inputs and deadline and just the faults that target the lead or both.
-- That core counts its own cycles, and takes one to halt, trap or wait. It never retries, so a fault can meet it at another instruction than it meets the lead, or be made in only one of them.
+- That core is judged as a pair is, memory included. It counts its own cycles, and takes one to halt, trap or wait. It never retries, so a fault can meet it at another instruction than it meets the lead, or be made in only one of them.
 - Coverage is two counts: the dangerous trials that were neither wrong nor late, and all dangerous trials.
 - Results come in the trials' order, and each has its faults as they were given, even those that were never made.
 - A sweep tries each single fault from cycle 0 to the reference's last minus one, ordered by cycle, then register, then bit.

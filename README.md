@@ -91,13 +91,15 @@ A fault's target is `:lead`, `:trail` or `:both`, and its kind is `:flip`, `:stu
 
 | Outcome, the first that fits | The trial |
 |-|-|
-| `:wrong` | Its outputs aren't the reference's or a beginning of them. Or it halted, trapped or waited, and its outputs, status or count of consumed inputs differ from the reference's. |
+| `:wrong` | Its outputs aren't the reference's or a beginning of them. Or it halted, trapped or waited, and its outputs, status, count of consumed inputs or memory differ from the reference's. |
 | `:stopped` | It made a safe stop. |
 | `:late` | It's still running at the deadline. |
-| `:latent` | Memory, or a register of either core, ends unlike the reference's. |
+| `:latent` | A register of either core ends unlike the reference's. |
 | `:recovered` | The cores disagreed. |
 | `:masked` | A fault changed a bit. |
 | `:dormant` | None did. |
+
+Memory is judged only as it ends, so a wrong store that's later put right doesn't count. It isn't judged after a safe stop or at the deadline.
 
 A trial is dangerous if it's wrong, or if one core with no checking would be wrong or late, given just the faults that target the lead or both.
 

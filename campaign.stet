@@ -28,10 +28,10 @@ pub data Fault { cycle: Size, target: Target, register: Register, bit: Bit, kind
 
 // A trial's outcome is the first of these that fits.
 pub type Outcome =
-  | wrong      // It sent what the reference didn't, or it finished in another way.
+  | wrong      // It sent what the reference didn't, or finished in another way, even in memory.
   | stopped    // It made a safe stop.
   | late       // It was still running at the deadline.
-  | latent     // Memory, or a register of either core, ended unlike the reference's.
+  | latent     // A register of either core ended unlike the reference's.
   | recovered  // The cores disagreed.
   | masked     // A fault changed a bit.
   | dormant    // None did.
@@ -202,17 +202,23 @@ fn Campaign.outcome(self, run: Run) -> Outcome {
     )
   }
 
-  if behavior.is_wrong(@expected) { return :wrong }
+  if @is_wrong(behavior, run.pair.words()) { return :wrong }
   if run.pair.status == :safe_stop { return :stopped }
   if run.pair.status == :running { return :late }
-  if not run.pair.holds_the_same_as(@reference.pair) { return :latent }
+  if not run.pair.has_registers_of(@reference.pair) { return :latent }
   if run.first_disagreement is not none { return :recovered }
   if run.pair.was_flipped { :masked } else { :dormant }
 }
 
 fn Campaign.would_fail_alone(self, schedule: [Fault]) -> Bool {
   alone = run_alone(@program, @inputs, schedule, @deadline, @output_limit())
-  alone.is_wrong(@expected) or alone.status == :running
+  alone.status == :running or @is_wrong(alone.behavior(), alone.memory.value)
+}
+
+// A run that was cut short hasn't made all of its stores, so its memory isn't judged.
+fn Campaign.is_wrong(self, behavior: Behavior, memory: [u16]) -> Bool {
+  behavior.is_wrong(@expected)
+    or (behavior.status is :halted | :trapped | :waiting and memory != @reference.pair.words())
 }
 
 // What a run shows to the world outside, apart from its timing. An output is a device and a value.

@@ -518,9 +518,12 @@ pub fn Pair.inputs_consumed(self) -> Size { @checkpoint.inputs_read }
 // Returns how many instructions both cores agree that they have run.
 pub fn Pair.instructions_done(self) -> Size { @checkpoint.instructions_done }
 
-// Says whether two pairs have the same memory, and the same registers in each core.
-internal fn Pair.holds_the_same_as(self, other: Pair) -> Bool {
-  @memory == other.memory and Register.all.all(register => {
+// Returns all of memory.
+internal fn Pair.words(self) -> [u16] { @memory.value[..] }
+
+// Says whether two pairs have the same registers in each core.
+internal fn Pair.has_registers_of(self, other: Pair) -> Bool {
+  Register.all.all(register => {
     @lead.get(register) == other.lead.get(register)
       and @trail.get(register) == other.trail.get(register)
   })

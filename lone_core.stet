@@ -20,7 +20,7 @@ fn run_alone(
   schedule: [Fault],
   deadline: Size,
   output_limit: Size,
-) -> Behavior {
+) -> LoneCore {
   var lone = LoneCore { output_limit }
   for fault in schedule {
     lone.advance_to(fault.cycle, program, inputs)
@@ -29,7 +29,11 @@ fn run_alone(
   }
 
   lone.advance_to(deadline, program, inputs)
-  Behavior { outputs: lone.outputs, status: lone.status, inputs_consumed: lone.core.inputs_read }
+  lone
+}
+
+fn LoneCore.behavior(self) -> Behavior {
+  Behavior { outputs: @outputs, status: @status, inputs_consumed: @core.inputs_read }
 }
 
 fn LoneCore.make(edit self, fault: Fault) {

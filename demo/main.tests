@@ -12,15 +12,15 @@ test "the pump gives the right doses under every single flip in one core, and st
   expect printed.contains("cycle 10: lead store(0, 84), trail store(0, 20), delay 8, retry\n")
   expect printed.contains("cycle 21: motor gets 20\n") and printed.contains("alarm gets 85\n")
   expect printed.contains("""
-      flips in the lead: covers 1745 of 1745
+      flips in the lead: covers 2033 of 2033
         0 wrong, 0 stopped, 0 late, 254 latent, 3888 recovered, 594 masked, 0 dormant
       flips in the trailing core: covers 0 of 0
         0 wrong, 0 stopped, 0 late, 0 latent, 4016 recovered, 720 masked, 0 dormant
-      flips in both: covers 1369 of 1745
-        376 wrong, 0 stopped, 0 late, 1170 latent, 2794 recovered, 396 masked, 0 dormant
-      flips in both, compared in every cycle: covers 1729 of 1745
-        16 wrong, 0 stopped, 0 late, 48 latent, 4608 recovered, 64 masked, 0 dormant
-      bits of the lead stuck at 1: covers 2333 of 2333
+      flips in both: covers 1433 of 2033
+        600 wrong, 0 stopped, 0 late, 946 latent, 2794 recovered, 396 masked, 0 dormant
+      flips in both, compared in every cycle: covers 2001 of 2033
+        32 wrong, 0 stopped, 0 late, 32 latent, 4608 recovered, 64 masked, 0 dormant
+      bits of the lead stuck at 1: covers 2621 of 2621
         0 wrong, 4217 stopped, 0 late, 222 latent, 0 recovered, 13 masked, 284 dormant
     """)
 
@@ -104,4 +104,9 @@ test "a trial that ends with a wrong total is wrong, and a flip that would cause
   expect trials.map(trial => trial.is_dangerous) == [true, true, false]
   expect trials[0].last_cycle == 22 and trials[0].retries == 0
   expect trials[1].last_cycle == 32 and trials[1].retries == 1
+}
+
+test "if the cores are compared in every cycle, only a flip before the first one is wrong" {
+  trials = pump_campaign(Settings { check_interval: 1 }).sweep(:both, :flip).trials
+  expect trials.all(trial => trial.outcome != :wrong or trial.faults[0].cycle == 0)
 }

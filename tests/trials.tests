@@ -182,9 +182,26 @@ test "a long trial is followed to its end, whether it recovers or runs away" {
   expect row(trial(runaway, [fault(:flip, :both, :r1, 0, 0)])) == (:wrong, 300_000, 0, none)
 }
 
-test "a word of memory that ends up different is latent" {
-  campaign = on_program([:store(:r1, :r0, each(u16(0), 65_535)), :set(:r1, 0), :halt])
-  expect trial(campaign, [fault(:flip, :both, :r1, 0, 0)]).outcome == :latent
+test "a trial that halts, waits or traps is wrong if a word of memory ends up different" {
+  ending = each(Instruction.halt, :input(:r2), :jump(9))
+  campaign = on_program([:store(:r1, :r0, each(u16(0), 65_535)), :set(:r1, 0), ending])
+  expect trial(campaign, [fault(:flip, :both, :r1, 0, 0)]).outcome == :wrong
+
+  caught = trial(campaign, [fault(:flip, :lead, :r1, 0, 0)])
+  expect caught.outcome == :recovered and caught.is_dangerous
+}
+
+test "a wrong store that's later put right doesn't count" {
+  campaign = on_program([:store(:r1, :r0, 5), :set(:r1, 0), :store(:r1, :r0, 5), :halt])
+  result = trial(campaign, [fault(:flip, :both, :r1, 0, 0)])
+  expect result.outcome == :masked and not result.is_dangerous
+}
+
+test "memory isn't judged after a safe stop or at the deadline" {
+  campaign = on_program([:store(:r1, :r0, 5), :jump_if_not_equal(:r2, :r0, 1), :halt])
+  wrong_store = fault(:flip, :both, :r1, 0, 0)
+  expect trial(campaign, [wrong_store, fault(:stuck_at_1, :trail, :r5, 0, 3)]).outcome == :stopped
+  expect trial(campaign, [wrong_store, fault(:flip, :both, :r2, 0, 0)]).outcome == :late
 }
 
 test "a sweep is the list of every single fault, by cycle, then register, then bit" {
@@ -199,4 +216,9 @@ test "a sweep is the list of every single fault, by cycle, then register, then b
   })
 
   expect campaign.sweep(target, kind) == campaign.run(trials)
+}
+
+test "the README's sweep covers every dangerous flip in the lead" {
+  expect on_doubler().sweep(:lead, :flip).summary().coverage
+    == Coverage { covered: 206, dangerous: 206 }
 }
