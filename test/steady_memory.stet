@@ -1,0 +1,38 @@
+// Checks that memory doesn't grow with the cycles that are run. The peak never goes down, so
+// nothing here may use much.
+
+import unix { Process }
+
+import lockstep { Instruction, Settings }
+import lockstep/campaign { Campaign, ReferenceStillRunning }
+
+const few_cycles = 1000
+const many_cycles = 20_000_000
+const allowed_bytes = 20_000_000
+
+fn peak_bytes() -> Int {
+  :ok(_, _, peak) = Process.resource_usage() else panic("the peak of memory can't be read")
+  peak
+}
+
+fn expect_no_growth(name: Str, run_for: fn(Size)) {
+  run_for(few_cycles)
+  before = peak_bytes()
+  run_for(many_cycles)
+  growth = peak_bytes() - before
+  if growth > allowed_bytes { panic("{name} took {growth} more bytes in a long run") }
+}
+
+fn refuse(program: [Instruction], settings: Settings, deadline: Size) {
+  bytes = lockstep.encode(program)
+  _ = Campaign(bytes, settings, [1, 2, 3], deadline) catch e {
+    if e is ReferenceStillRunning(_) { return }
+    panic("{e}")
+  }
+
+  panic("a program that never finishes wasn't refused")
+}
+
+fn main() {
+  expect_no_growth("a refusal", cycles => refuse([:output(:r1, 1), :jump(0)], Settings {}, cycles))
+}
