@@ -6,6 +6,7 @@ import unix { Process }
 import lockstep { Instruction, Settings }
 import lockstep/campaign { Campaign, ReferenceStillRunning }
 
+const billion = 1_000_000_000
 const few_cycles = 1000
 const many_cycles = 20_000_000
 const allowed_bytes = 20_000_000
@@ -33,6 +34,24 @@ fn refuse(program: [Instruction], settings: Settings, deadline: Size) {
   panic("a program that never finishes wasn't refused")
 }
 
-fn main() {
-  expect_no_growth("a refusal", cycles => refuse([:output(:r1, 1), :jump(0)], Settings {}, cycles))
+// A loop of each thing that a program can go on doing.
+const endless_programs: List<List<Instruction>> = [
+  [:output(:r1, 1), :jump(0)],
+  [:store(:r1, :r1, 0), :add_number(:r1, 1), :jump(0)],
+  [:input(:r1), :add_number(:r1, 1), :jump(1)],
+]
+
+fn check_refusals() {
+  for lag in [2, 1, billion] {
+    for check_interval in [16, 1, billion] {
+      settings = Settings { lag, check_interval }
+      for program in endless_programs {
+        expect_no_growth("refusing {program} with {settings}", cycles => {
+          refuse(program, settings, cycles)
+        })
+      }
+    }
+  }
 }
+
+fn main() { check_refusals() }
