@@ -81,7 +81,7 @@ covers 206 of 206
 
 | Call | What it does |
 |-|-|
-| `Campaign(bytes, settings, inputs, deadline)` | Makes a reference run with no faults. It fails with `ReferenceStillRunning` if that hasn't halted, trapped or waited after `deadline` cycles, or with `InvalidProgram`. |
+| `Campaign(bytes, settings, inputs, deadline)` | Makes a reference run with no faults. It fails with `ReferenceStillRunning` if that hasn't halted, trapped or waited after `deadline` cycles, or with `InvalidProgram`. The memory that a refusal takes doesn't grow with the deadline. |
 | `run(trials)` | Runs each trial, which is a list of faults in any order, on a new pair. It goes on until the pair isn't `:running`, or reaches the deadline. |
 | `sweep(target, kind)` | Tries each single fault, from cycle 0 to the reference's last minus one, ordered by cycle, then register, then bit. |
 | `results.trials` | For each trial in order: its `faults`, `outcome`, `is_dangerous`, `last_cycle`, `retries` and any `first_disagreement`. |

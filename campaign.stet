@@ -114,12 +114,18 @@ pub fn Campaign.new(program: [u8], settings: Settings, inputs: [u16], deadline: 
   var start = Pair(program, settings)
   start.feed(inputs) catch _ { panic("a new pair had stopped") }
 
+  // The reference keeps every output, so a core that keeps none finds out first whether it ends.
+  // With no faults, a pair finishes `lag` cycles after such a core.
+  decoded = instructions.decode(program)
+  rehearsal = run_alone(decoded, inputs, [], max(deadline - settings.lag, 0), output_limit: 0)
+  if rehearsal.status == :running { fail ReferenceStillRunning { deadline } }
+
   var reference = Run { pair: start, output_limit: Size.largest() }
   reference.advance_to(deadline)
-  if reference.pair.status == :running { fail ReferenceStillRunning { deadline } }
+  if reference.pair.status == :running { panic("the pair was slower than a core alone") }
   expected = reference.behavior()
   proof shows_no_fault(reference, :lead, inputs, expected)
-  Campaign { program: instructions.decode(program), inputs, start, deadline, reference, expected }
+  Campaign { program: decoded, inputs, start, deadline, reference, expected }
 }
 
 // Runs each trial, which is a list of faults in any order. Faults of one cycle go in list order.

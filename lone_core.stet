@@ -45,8 +45,9 @@ fn LoneCore.make(edit self, fault: Fault) {
 }
 
 fn LoneCore.advance_to(edit self, cycle: Size, program: [Instruction], inputs: [u16]) {
+  has_stuck_bits = not @stuck_bits.is_empty()
   while @status == :running and @cycle < cycle {
-    _ = @core.force(@stuck_bits)
+    if has_stuck_bits { _ = @core.force(@stuck_bits) }
     @cycle += 1
     match @core.step(program, address => @memory.value[address], count => inputs.get(count)) {
       :nothing => {}

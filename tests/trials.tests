@@ -1,6 +1,6 @@
 // Campaigns on programs that are small enough to follow by hand.
 
-import lockstep { Bit, Instruction, Register, Settings, encode }
+import lockstep { Bit, Instruction, Pair, Register, Settings, encode }
 import lockstep/campaign {
   Campaign, Coverage, Fault, Kind, Outcome, ReferenceStillRunning, Summary, Target, TrialResult,
 }
@@ -125,6 +125,15 @@ test "a campaign is refused if its reference doesn't finish, or its program does
   expect "{ReferenceStillRunning { deadline: 10 }}"
     == "with no faults, the program is still running at the deadline, cycle 10"
   expect Campaign([1], Settings {}, [], 100) fails :cut_off
+}
+
+test "a campaign is refused exactly when the pair would need a cycle more than the deadline" {
+  settings = Settings { lag: each(1, 2, 50), check_interval: each(1, 16) }
+  program = encode([:output(:r0, 1), each(Instruction.halt, :input(:r1), :jump(9))])
+  var pair = Pair(program, settings)
+  _ = pair.run(100)
+  expect trial(Campaign(program, settings, [], pair.cycle), []).last_cycle == pair.cycle
+  expect Campaign(program, settings, [], pair.cycle - 1) fails ReferenceStillRunning { .. }
 }
 
 test "faults of one cycle are made in list order" {
