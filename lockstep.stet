@@ -301,6 +301,7 @@ fn split_off(edit inputs: Deque<u16>, kept: Size) -> List<u16> {
 
 // Flips one bit in one core, before the next cycle.
 pub fn Pair.flip(edit self, side: Side, register: Register, bit: Bit) fails Stopped {
+  claim never allocates
   claim fails == (old self).has_stopped()
   claim if old @status == :safe_stop { identical(self, old self) }
   claim @memory == old @memory and @checkpoint == old @checkpoint and @inputs == old @inputs
@@ -531,6 +532,7 @@ internal fn Pair.has_registers_of(self, other: Pair) -> Bool {
 
 // A Flip doesn't name its bit, so one stands for all that a core has flipped at once.
 fn Pair.flip_stuck_bits(edit self) {
+  claim never allocates
   claim identical(self, Pair {
     ..old self,
     lead: @lead,
