@@ -134,7 +134,7 @@ An instruction is four bytes: the opcode, `a * 16 + b` for its registers (`:pc` 
 | 17 | `:call(a, n)` | Goes to n, with the return position in a. `:move(:pc, a)` returns. |
 | 18, 19, 20 | `:jump_if_equal(a, b, n)`, `:jump_if_not_equal(a, b, n)`, `:jump_if_less(a, b, n)` | Goes to n if a = b, a ≠ b or a < b. |
 
-bench/main.stet measures 6 to 8 ns for a cycle of both cores, and about 60 ns for a flip with its retry. Each load of the lead searches the queue, so a lag in the thousands can make a cycle take microseconds. So can a stuck bit that's flipped in every cycle at such a lag, since each flip is kept until it's compared.
+bench/main.stet measures 6 to 8 ns for a cycle of both cores, and about 60 ns for a flip with its retry. Each load of the lead searches the queue, so a lag in the thousands can make a cycle take microseconds.
 
 ## What's proved
 These hold for every program, setting and order of calls.
@@ -152,7 +152,7 @@ These hold for every program, setting and order of calls.
 - Each instruction that a core runs does what the table above says. The lead sees its own queued stores at any lag, the trailing core sees only memory, and both get the inputs in the order they were fed. Between cycles, the queue holds at most `lag` entries.
 - `flip` changes the one bit that it names, and a program that `encode` wrote loads as the same instructions, if there are at most 65,536.
 
-The compiler also checks that making a checkpoint or a retry allocates nothing, apart from adding to the report.
+The compiler also checks that making a checkpoint or a retry allocates nothing, apart from adding to the report, and nor does a flip, by a caller or by a stuck bit.
 
 ### Where the proofs stop
 - They compare the cores with machine/meaning.stet, which is the table above written out by hand. A mistake in both it and the core would only show in the tests.

@@ -4,14 +4,25 @@
 
 part of lockstep
 
-spec data LeadStep { cycle: Size, before: Machine, effect: Effect, state: Core, is_queued: Bool }
+spec data LeadStep {
+  cycle: Size,
+  before: Machine,
+  effect: Effect,
+  state: Core,
+  first_flip: Size?,
+  is_queued: Bool,
+}
 
 spec fn LeadStep.step(self) -> Step { Step { state: @state.state(), effect: @effect } }
 
 spec fn LeadStep.after(self) -> Machine { @before.after(@step()) }
 
 spec fn LeadStep.proposal(self) -> Proposal? {
-  if @is_queued { Proposal { cycle: @cycle, effect: @effect, state: @state } } else { none }
+  if @is_queued {
+    Proposal { cycle: @cycle, effect: @effect, state: @state, first_flip: @first_flip }
+  } else {
+    none
+  }
 }
 
 // The input that the trailing core gets when it repeats this step, after reading `count` others.
@@ -108,6 +119,11 @@ spec fn newest_store(queue: [Proposal], address: u16) -> u16? {
   last = queue.last() else return none
   if last.effect is :store(written, value) and written == address { return value }
   newest_store(queue[..queue.size - 1], address)
+}
+
+// What the lead does after a flip isn't compared until the trailing core has caught up with it.
+spec fn Flip.is_compared_by(self, cycle: Int, lag: Int) -> Bool {
+  @side == :trail or cycle - @cycle > lag
 }
 
 // Whether the trailing core has a flip that no comparison has covered.

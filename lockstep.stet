@@ -77,6 +77,8 @@ type Proposal {
   cycle: Size,
   effect: Effect,
   state: Core,
+  // The cycle of the lead's first flip between its previous proposal and this one.
+  first_flip: Size?,
   // How many of the lead's next cycles `take_back` has undone. The trailing core sits them out.
   undone: Size = 0,
 }
@@ -107,14 +109,18 @@ pub type Pair {
   head_start: Int,
   // The cycles that the lead may still run before it has to be compared.
   until_check: Int,
-  // Oldest first. They only time a disagreement, and play no part in finding one.
-  unchecked_flips: List<Flip> = [],
+  // The cycles of the lead's first flip since its last proposal, and of the trailing core's since
+  // it was last compared. They only time a disagreement, and play no part in finding one.
+  first_lead_flip: Size? = none,
+  first_trail_flip: Size? = none,
   // Whether any bit has been flipped since the last reset, by a caller or by being stuck.
   internal readonly was_flipped: Bool = false,
   // The rest is a history for the claims, and isn't built. Each step of the trailing core adds one.
   comparisons: ProofOnly<List<Comparison>> = proof_only([]),
   // The lead's steps that the trailing core has yet to repeat, whether or not they were queued.
   in_flight: ProofOnly<List<LeadStep>> = proof_only([]),
+  // Every flip that no comparison has covered yet, oldest first.
+  unchecked_flips: ProofOnly<List<Flip>> = proof_only([]),
   // Every input since the last reset, apart from those that were taken back.
   fed: ProofOnly<List<u16>> = proof_only([]),
 }
@@ -228,6 +234,8 @@ pub fn Pair.take_back(edit self, count: Size) -> List<u16> fails Stopped {
       trail: @trail,
       queue: @queue,
       in_flight: @in_flight,
+      first_lead_flip: @first_lead_flip,
+      first_trail_flip: @first_trail_flip,
       unchecked_flips: @unchecked_flips,
       head_start: @head_start,
       until_check: @until_check,
@@ -276,7 +284,9 @@ fn Pair.send_lead_back(edit self) {
   last.undone = @cycle - last.cycle
   @lead = last.state
   @until_check = @settings.check_interval
-  @unchecked_flips.retain(flip => flip.side == :trail or flip.cycle < last.cycle)
+  @first_lead_flip = none
+  @unchecked_flips =
+    proof_only(@unchecked_flips.filter(flip => flip.side == :trail or flip.cycle < last.cycle))
 }
 
 // Starts both cores again from the checkpoint, with the lead's first step already taken. If they
@@ -309,6 +319,8 @@ pub fn Pair.flip(edit self, side: Side, register: Register, bit: Bit) fails Stop
     ..old self,
     lead: @lead,
     trail: @trail,
+    first_lead_flip: @first_lead_flip,
+    first_trail_flip: @first_trail_flip,
     unchecked_flips: @unchecked_flips,
     was_flipped: @was_flipped,
   })
@@ -537,6 +549,8 @@ fn Pair.flip_stuck_bits(edit self) {
     ..old self,
     lead: @lead,
     trail: @trail,
+    first_lead_flip: @first_lead_flip,
+    first_trail_flip: @first_trail_flip,
     unchecked_flips: @unchecked_flips,
     was_flipped: @was_flipped,
   })
@@ -563,8 +577,11 @@ fn Pair.flip_stuck_bits(edit self) {
   if @trail.force(@stuck_in_trail) { @record_flip(:trail) }
 }
 
+// A delay counts from the earliest flip, so a later one that's compared along with it isn't kept.
 fn Pair.record_flip(edit self, side: Side) {
-  @unchecked_flips.push(Flip { cycle: @cycle, side })
+  edit first = if side == :lead { @first_lead_flip } else { @first_trail_flip }
+  if first is none { first = @cycle }
+  @unchecked_flips = proof_only(@unchecked_flips + [Flip { cycle: @cycle, side }])
   @was_flipped = true
 }
 
@@ -607,6 +624,7 @@ fn Pair.step_lead(edit self) {
     lead: @lead,
     queue: @queue,
     until_check: @until_check,
+    first_lead_flip: @first_lead_flip,
     in_flight: @in_flight,
   })
 
@@ -624,7 +642,12 @@ fn Pair.step_lead(edit self) {
       produced == :nothing
     } else {
       @queue.size == old @queue.size + 1
-        and @queue.last() == Proposal { cycle: @cycle, effect: produced, state: @lead }
+        and @queue.last() == Proposal {
+          cycle: @cycle,
+          effect: produced,
+          state: @lead,
+          first_flip: old @first_lead_flip,
+        }
     }
   }
 
@@ -637,10 +660,26 @@ fn Pair.step_lead(edit self) {
 
   @until_check -= 1
   is_queued = effect != :nothing or @until_check == 0
-  @in_flight =
-    proof_only(@in_flight + [LeadStep { cycle: @cycle, before, effect, state: @lead, is_queued }])
+  @in_flight = proof_only(
+    @in_flight + [
+      LeadStep {
+        cycle: @cycle,
+        before,
+        effect,
+        state: @lead,
+        first_flip: @first_lead_flip,
+        is_queued,
+      },
+    ]
+  )
   if is_queued {
-    @queue.push_back(Proposal { cycle: @cycle, effect, state: @lead })
+    @queue.push_back(Proposal {
+      cycle: @cycle,
+      effect,
+      state: @lead,
+      first_flip: @first_lead_flip.take(),
+    })
+
     @until_check = @settings.check_interval
   }
 }
@@ -815,16 +854,18 @@ fn Pair.disagree(edit self, lead: Effect, trail: Effect) -> Disagreement {
 }
 
 fn Pair.detection_delay(self) -> Int {
-  cause = @unchecked_flips.first_where(flip => flip.is_compared_by(@cycle, @settings.lag))
-  @cycle - (cause else false_alarm()).cycle
+  in_lead = if @queue.first() is some(oldest) { oldest.first_flip } else { @first_lead_flip }
+  var cause = @first_trail_flip
+
+  // What the lead does after a flip isn't compared until the trailing core has caught up with it.
+  if in_lead is some(cycle) and @cycle - cycle > @settings.lag {
+    cause = min(cycle, cause else cycle)
+  }
+
+  @cycle - (cause else false_alarm())
 }
 
 fn false_alarm() -> never { panic("the cores disagreed, though no bit was flipped") }
-
-// What the lead does after a flip isn't compared until the trailing core has caught up with it.
-fn Flip.is_compared_by(self, cycle: Size, lag: Cycles) -> Bool {
-  @side == :trail or cycle - @cycle > lag
-}
 
 // Moves the checkpoint up to the trailing core, and releases the effect that both cores had there.
 // An output is returned and not added to the report here, so that a checkpoint allocates nothing.
@@ -837,6 +878,7 @@ fn Pair.commit(edit self, effect: Effect) -> Output? {
     memory: @memory,
     inputs: @inputs,
     checkpoint: @trail,
+    first_trail_flip: none,
     unchecked_flips: @unchecked_flips,
   })
 
@@ -852,7 +894,9 @@ fn Pair.commit(edit self, effect: Effect) -> Output? {
   if @trail.instructions_done > @checkpoint.instructions_done { @retries_without_progress = 0 }
   for _ in @checkpoint.inputs_read..@trail.inputs_read { @inputs.pop_front() }
   @checkpoint = @trail
-  @unchecked_flips.retain(flip => not flip.is_compared_by(@cycle, @settings.lag))
+  @first_trail_flip = none
+  @unchecked_flips =
+    proof_only(@unchecked_flips.filter(flip => not flip.is_compared_by(@cycle, @settings.lag)))
 
   match effect {
     :nothing => {}
@@ -895,7 +939,9 @@ fn Pair.rewind(edit self) {
 fn Pair.drop_unchecked(edit self) {
   @queue.clear()
   @in_flight = proof_only([])
-  @unchecked_flips.clear()
+  @first_lead_flip = none
+  @first_trail_flip = none
+  @unchecked_flips = proof_only([])
 }
 
 // Whether `after` is `before` without its first `count` inputs.

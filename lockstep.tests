@@ -21,7 +21,8 @@ test "consumed inputs and overwritten flips aren't kept" {
   // The lead reads the next input over this flip.
   pair.flip(:lead, :r1, 0)
   pair.feed([1])
-  expect pair.run(100).disagreements == [] and pair.unchecked_flips.is_empty()
+  expect pair.run(100).disagreements == [] and pair.first_lead_flip is none
+  expect pair.queue.all(proposal => proposal.first_flip is none)
 }
 
 test "the largest settings don't overflow" {
