@@ -9,7 +9,7 @@ part lone_core, proofs/never_wrong
 
 import ./machine/core { Core }
 import ./machine/instructions
-import ./machine/meaning { undisturbed }
+import ./machine/meaning { undisturbed, word_after }
 import ./machine/stuck { StuckBits }
 import ./lockstep {
   Bit, Disagreement, Effect, Instruction, InvalidProgram, Output, Pair, Register, Settings, Side,
@@ -107,6 +107,7 @@ pub type Campaign {
     and @start.has_run(:trail, @inputs, [])
   claim @expected.status is :waiting | :halted | :trapped
   claim @expected.is_undisturbed(@start.source(), @inputs, @reference.pair.instructions_done())
+  claim has_undisturbed_memory(@reference.pair, @start.source(), @inputs)
 
 // Makes the reference run, for a byte program, all of its inputs and a deadline in cycles.
 pub fn Campaign.new(program: [u8], settings: Settings, inputs: [u16], deadline: Size) -> Campaign

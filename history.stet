@@ -201,7 +201,7 @@ spec fn Pair.agreed_machine(self) -> Machine {
 spec fn Pair.is_on_course(self) -> Bool {
   @agreed_machine().is_undisturbed(@program, @fed)
     and (@status == :safe_stop
-      or (@trail_is_on_course() and @lead_is_on_course(@cycle - @in_flight.size + 1)))
+      or (@trail_is_on_course() and @lead_is_on_course(@oldest_cycle(@cycle))))
 }
 
 // Whether each flip that no comparison has covered yet is in this core.
@@ -223,7 +223,7 @@ spec fn Pair.is_protected(self) -> Bool {
 
 // Whether it's running, with no stuck bit and no flip that's still to be compared.
 internal spec fn Pair.is_faultless(self) -> Bool {
-  @status == :running and @faults_are_in(:lead) and @faults_are_in(:trail)
+  @is_valid() and @status == :running and @faults_are_in(:lead) and @faults_are_in(:trail)
 }
 
 // What proved.stet and a campaign keep track of, from one call to the next.

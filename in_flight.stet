@@ -10,7 +10,13 @@ spec data LeadStep {
   effect: Effect,
   state: Core,
   first_flip: Size?,
+  undone: Size,
   is_queued: Bool,
+}
+
+spec fn lead_step(before: Machine, proposal: Proposal, is_queued: Bool) -> LeadStep {
+  Proposal { cycle, effect, state, first_flip, undone } = proposal
+  LeadStep { cycle, before, effect, state, first_flip, undone, is_queued }
 }
 
 spec fn LeadStep.step(self) -> Step { Step { state: @state.state(), effect: @effect } }
@@ -19,7 +25,13 @@ spec fn LeadStep.after(self) -> Machine { @before.after(@step()) }
 
 spec fn LeadStep.proposal(self) -> Proposal? {
   if @is_queued {
-    Proposal { cycle: @cycle, effect: @effect, state: @state, first_flip: @first_flip }
+    Proposal {
+      cycle: @cycle,
+      effect: @effect,
+      state: @state,
+      first_flip: @first_flip,
+      undone: @undone,
+    }
   } else {
     none
   }
@@ -38,6 +50,15 @@ spec fn LeadStep.is_sound(self, program: [Instruction], fed: [u16]) -> Bool {
 
 spec fn proposals(steps: [LeadStep]) -> [Proposal] { steps.filter_map(step => step.proposal()) }
 
+// The steps up to the one that queued proposal number `count`, now followed by cycles that are
+// undone.
+spec fn steps_through(steps: [LeadStep], count: Int, undone: Size) -> [LeadStep] {
+  last = steps.last() else return []
+  earlier = steps[..steps.size - 1]
+  if proposals(earlier).size >= count { return steps_through(earlier, count, undone) }
+  earlier + [LeadStep { ..last, undone }]
+}
+
 // The trailing core, with the writes that have been released.
 spec fn Pair.trail_machine(self) -> Machine {
   Machine { state: @trail.state(), writes: agreed_writes(@comparisons) }
@@ -55,17 +76,39 @@ spec fn Pair.lead_before(self, at: Int) -> Machine {
   if 0 <= at < @in_flight.size { @in_flight[at].before } else { @lead_machine() }
 }
 
-// The lead is `lag` steps ahead once it has had its head start, and `extra` more within a cycle.
+// The cycle of one of the steps, or else the one after `now`.
+spec fn step_cycle(steps: [LeadStep], at: Int, now: Int) -> Int {
+  if 0 <= at < steps.size { steps[at].cycle } else { now + 1 }
+}
+
+// The cycle of the lead's step that the trailing core repeats next.
+spec fn Pair.oldest_cycle(self, now: Int) -> Int { step_cycle(@in_flight, 0, now) }
+
+// The trailing core repeats that step `lag` cycles after the lead. `extra` is 1 within a cycle.
 spec fn Pair.is_paced(self, extra: Int) -> Bool {
-  @head_start >= 0 and @in_flight.size + @head_start == @settings.lag + extra
+  @head_start >= 0 and @oldest_cycle(@cycle) + @settings.lag + extra == @cycle + 1 + @head_start
+}
+
+// Whether both cores are at the checkpoint, with nothing to compare.
+spec fn Pair.is_at_checkpoint(self) -> Bool {
+  @lead == @checkpoint
+    and @trail == @checkpoint
+    and @queue.is_empty()
+    and @in_flight.is_empty()
+    and @unchecked_flips.is_empty()
+    and @first_lead_flip is none
+    and @first_trail_flip is none
+    and @head_start == @settings.lag
+    and @until_check == @settings.check_interval
 }
 
 // How the cores and the queue are left between two cycles, unless there has been a safe stop.
 spec fn Pair.is_between_cycles(self) -> Bool {
   @is_paced(0)
     and @lead_is_sound(@cycle)
-    and @trail_follows(@cycle - @in_flight.size + 1)
+    and @trail_follows(@oldest_cycle(@cycle))
     and @checks_in_time(@cycle)
+    and @has_first_flips(@cycle)
     and @flips_precede(@cycle + 1)
 }
 
@@ -78,6 +121,7 @@ spec fn Pair.is_mid_cycle(self) -> Bool {
     and @is_paced(1)
     and @lead_is_sound(@cycle)
     and @checks_in_time(@cycle)
+    and @has_first_flips(@cycle)
     and @flips_precede(@cycle)
 }
 
@@ -91,11 +135,30 @@ spec fn Pair.lead_is_sound(self, now: Int) -> Bool {
     and @lead_carries_on()
     and lead_sees(@queue.items(), agreed_writes(@comparisons), @lead_machine().writes)
     and @checkpoint.inputs_read <= @lead.inputs_read
-    and every step in @in_flight { step.state.inputs_read <= @lead.inputs_read }
+    and (every step in @in_flight {
+      @checkpoint.inputs_read <= step.state.inputs_read <= @lead.inputs_read
+    })
+    and reads_go_on(@in_flight)
 }
 
+// Each cycle up to `now` has one step, unless it was undone. Only a proposal is followed by those.
 spec fn are_consecutive(steps: [LeadStep], now: Int) -> Bool {
-  every at in 0..steps.size { steps[at].cycle == now - steps.size + 1 + at }
+  (every at in 0..steps.size {
+    step_cycle(steps, at + 1, now) == steps[at].cycle + steps[at].undone + 1
+      and (steps[at].is_queued or steps[at].undone == 0)
+      and steps[at].cycle + steps.size - at <= now + 1
+  })
+    and every later in 0..steps.size {
+      every at in 0..later { steps[at].cycle + later - at <= steps[later].cycle }
+    }
+}
+
+spec fn reads_go_on(steps: [LeadStep]) -> Bool {
+  every later in 0..steps.size {
+    every at in 0..later {
+      steps[at].state.inputs_read <= steps[later].state.inputs_read
+    }
+  }
 }
 
 spec fn are_sound(steps: [LeadStep], program: [Instruction], fed: [u16]) -> Bool {
@@ -121,11 +184,6 @@ spec fn newest_store(queue: [Proposal], address: u16) -> u16? {
   newest_store(queue[..queue.size - 1], address)
 }
 
-// What the lead does after a flip isn't compared until the trailing core has caught up with it.
-spec fn Flip.is_compared_by(self, cycle: Int, lag: Int) -> Bool {
-  @side == :trail or cycle - @cycle > lag
-}
-
 // Whether the trailing core has a flip that no comparison has covered.
 spec fn Pair.trail_is_flipped(self) -> Bool {
   any flip in @unchecked_flips { flip.side == :trail }
@@ -149,8 +207,9 @@ spec fn Pair.trail_follows(self, cycle: Int) -> Bool {
 // The lead goes on from where each step left it, unless there was a flip just then.
 spec fn Pair.lead_carries_on(self) -> Bool {
   every at in 0..@in_flight.size {
-    @lead_before(at + 1).state == @in_flight[at].state.state()
-      or @unchecked_flips.has(Flip { cycle: @in_flight[at].cycle, side: :lead })
+    @lead_before(at + 1).state == @in_flight[at].state.state() or any flip in @unchecked_flips {
+      flip.side == :lead and flip.cycle == @in_flight[at].cycle + @in_flight[at].undone
+    }
   }
 }
 
@@ -184,10 +243,13 @@ spec fn Pair.check_cycle(self, at: Int, now: Int) -> Int {
 }
 
 // As of cycle `now`, a proposal follows each other one, and each flip, within `check_interval`.
+// Cycles that were undone don't count.
 spec fn Pair.checks_in_time(self, now: Int) -> Bool {
   interval = @settings.check_interval
   1 <= @until_check <= interval
-    and (every at in 0..@queue.size { @check_cycle(at + 1, now) <= @queue[at].cycle + interval })
+    and (every at in 0..@queue.size {
+      @check_cycle(at + 1, now) <= @queue[at].cycle + @queue[at].undone + interval
+    })
     and every flip in @unchecked_flips { @check_cycle(0, now) <= flip.cycle + interval }
 }
 

@@ -8,7 +8,7 @@ pub module
 
 must only panic explicitly
 
-part history, in_flight, proofs/lemmas
+part first_flips, history, in_flight, proofs/lemmas
 
 import ./machine/core { Core }
 import ./machine/instructions
@@ -182,6 +182,7 @@ pub fn Pair.reset(edit self) {
 }
 
 fn powered_on(take program: List<Instruction>, settings: Settings) -> Pair {
+  proof no_flips_are_first(0)
   Pair { program, settings, head_start: settings.lag, until_check: settings.check_interval }
 }
 
@@ -249,50 +250,134 @@ pub fn Pair.take_back(edit self, count: Size) -> List<u16> fails Stopped {
 
   kept = max(@inputs.size - count, 0)
 
+  // A core that went on with such an input would act on it, or disagree with the other for no
+  // fault. The trailing core can be the one that has read more, after a flip.
+  was_read = max(@inputs_read_by(@lead), @inputs_read_by(@trail)) > kept
+  if was_read { @undo_reads(kept) }
+  taken = @remove_inputs(kept)
+  if was_read and @queue.is_empty() { @set_cores_apart() }
+  taken
+}
+
+// Returns how many of the inputs that aren't consumed a core has read.
+fn Pair.inputs_read_by(self, core: Core) -> Int { core.inputs_read - @checkpoint.inputs_read }
+
+// Goes back to the lead's last proposal from before it read more than `kept` inputs, or else to the
+// checkpoint. Every write is a proposal, so each one that came before that read stays in the queue.
+fn Pair.undo_reads(edit self, kept: Size) {
+  spec was_ready = (old self).is_valid() and old @status != :safe_stop
+
+  claim if was_ready { @is_valid() }
+  claim if was_ready and (old self).is_on_course() { @is_on_course() }
+  claim every flip in @unchecked_flips { (old @unchecked_flips).has(flip) }
+  claim not @has_read_past(kept)
+  claim if @queue.is_empty() { @is_at_checkpoint() }
+
+  var staying = @queue.size
+  while staying > 0 and @inputs_read_by(@queue[staying - 1].state) > kept { staying -= 1 }
+  if staying == 0 or @inputs_read_by(@trail) > kept { @rewind() } else { @send_lead_back(staying) }
+}
+
+// Drops all but the first `count` proposals, and puts the lead where the last of those left it.
+fn Pair.send_lead_back(edit self, count: Size) {
+  proved require 1 <= count <= @queue.size
+  spec was_ready = (old self).is_valid() and old @status != :safe_stop
+
+  claim if was_ready { @is_valid() }
+  claim if was_ready and (old self).is_on_course() { @is_on_course() }
+
+  last = @queue[count - 1]
+  undone = Size.of(@cycle - last.cycle) else panic("a proposal is from a later cycle")
+  proof if was_ready {
+    earlier_steps_stay(@in_flight, count, undone)
+    going_back_keeps_first_flips(
+      @queue.items(),
+      @first_lead_flip,
+      @unchecked_flips,
+      @cycle,
+      count,
+      undone,
+    )
+  }
+
+  @lead = last.state
+  @until_check = @settings.check_interval
+  @first_lead_flip = none
+  @in_flight = proof_only(steps_through(@in_flight, count, undone))
+  @unchecked_flips = proof_only(left_by_going_back(@unchecked_flips, last.cycle))
+  replace_from(edit @queue, count - 1, Proposal { ..last, undone })
+
+  proof if was_ready {
+    lead_sees_its_steps(@in_flight, agreed_writes(@comparisons))
+    prove @keeps_records()
+    prove @has_reason_to_stop()
+    prove @is_paced(0)
+    prove are_consecutive(@in_flight, @cycle)
+    prove @lead_carries_on()
+    prove @lead_is_sound(@cycle)
+    prove 1 <= @until_check <= @settings.check_interval
+    prove every at in 0..count { @queue[at].cycle == (old @queue)[at].cycle }
+    prove every at in 0..count - 1 {
+      @queue[at].undone == (old @queue)[at].undone
+        and @check_cycle(at + 1, @cycle) == (old self).check_cycle(at + 1, @cycle)
+    }
+
+    prove @checks_in_time(@cycle)
+    prove @has_first_flips(@cycle)
+    prove @trail_follows(@oldest_cycle(@cycle))
+  }
+}
+
+// Puts one proposal in place of all those from this position on.
+fn replace_from(edit queue: Deque<Proposal>, position: Size, last: Proposal) {
+  require position <= queue.size
+  claim queue.items() == (old queue).items()[..position] + [last]
+
+  while queue.size > position {
+    invariant position <= queue.size <= old queue.size
+      and queue.items() == (old queue).items()[..queue.size]
+
+    queue.pop_back()
+  }
+
+  queue.push_back(last)
+}
+
+// Removes all but the first `kept` inputs, which are all that either core has read.
+fn Pair.remove_inputs(edit self, kept: Size) -> List<u16> {
+  proved require kept <= @inputs.size and not @has_read_past(kept)
+  spec was_ready = (old self).is_valid() and old @status is :running | :waiting
+
+  claim identical(self, Pair { ..old self, inputs: @inputs, fed: @fed })
+  claim @inputs.size == kept and result.size == old @inputs.size - kept
+  claim if was_ready { @is_valid() and @fed + result == old @fed }
+  claim if was_ready and (old self).is_on_course() { @is_on_course() }
+
   // What the checkpoint and the cores have done didn't depend on the inputs that they never read.
   spec remaining = @fed.first_items(@inputs_consumed() + kept)
-  proof if @is_valid() {
+  proof if was_ready {
     meaning.taking_back_is_harmless(@agreed_machine(), @program, @fed, remaining.size)
+    meaning.taking_back_is_harmless(@trail_machine(), @program, @fed, remaining.size)
+    meaning.taking_back_is_harmless(@lead_before(0), @program, @fed, remaining.size)
     steps_stay_sound(@in_flight, @program, @fed, remaining.size)
   }
 
   @fed = proof_only(remaining)
-  taken = split_off(edit @inputs, kept)
-
-  // A core that went on with such an input would act on it, or disagree with the other for no
-  // fault. The trailing core can be the one that has read more, after a flip.
-  if @has_lost_input(@trail) {
-    @restart_apart()
-  } else if @has_lost_input(@lead) {
-    @send_lead_back()
-  }
-
-  taken
+  split_off(edit @inputs, kept)
 }
 
-// Says whether a core has read an input that the pair no longer has.
-fn Pair.has_lost_input(self, core: Core) -> Bool {
-  core.inputs_read - @checkpoint.inputs_read > @inputs.size
-}
+// Has the lead take its first step from the checkpoint at once. If the cores were left at the same
+// instruction, a flip that hit both would leave them alike.
+fn Pair.set_cores_apart(edit self) {
+  proved require @is_at_checkpoint()
+  spec was_ready = (old self).is_valid() and old @status != :safe_stop
 
-// Puts the lead at its last proposal from before it read a lost input. Every write is a proposal,
-// so each one that came before the read stays in the queue.
-fn Pair.send_lead_back(edit self) {
-  while @queue.last() is some(newest) and @has_lost_input(newest.state) { @queue.pop_back() }
-  edit last = @queue.last() else return @restart_apart()
+  claim if was_ready { @is_valid() }
+  claim if was_ready and (old self).is_on_course() { @is_on_course() }
+  claim @unchecked_flips.is_empty()
+  claim not @has_read_past(@inputs.size)
 
-  last.undone = @cycle - last.cycle
-  @lead = last.state
-  @until_check = @settings.check_interval
-  @first_lead_flip = none
-  @unchecked_flips =
-    proof_only(@unchecked_flips.filter(flip => flip.side == :trail or flip.cycle < last.cycle))
-}
-
-// Starts both cores again from the checkpoint, with the lead's first step already taken. If they
-// were left at the same instruction, a flip that hit both would leave them alike.
-fn Pair.restart_apart(edit self) {
-  @rewind()
+  proof no_flips_are_first(@cycle - 1)
   @step_lead()
   @head_start -= 1
 }
@@ -426,7 +511,7 @@ pub fn Pair.run(edit self, cycles: Size) -> Report {
 
   // The cores never disagree unless a recent flip can explain it.
   claim if (old self).is_valid() { are_prompt(result.disagreements, @settings) }
-  claim (old self).accounts_for_delays(result.disagreements)
+  claim if (old self).is_valid() { (old self).accounts_for_delays(result.disagreements) }
   claim if (old self).is_faultless() { @status != :safe_stop }
   claim before false_alarm() { not (old self).is_valid() }
 
@@ -475,7 +560,7 @@ fn Pair.run_cycles(edit self, cycles: Size) -> Report {
   claim agreed_outputs(@comparisons) == agreed_outputs(old @comparisons) + result.outputs
   claim if (old self).is_valid() { @has_reported(old self, result.disagreements) }
   claim if (old self).is_valid() { are_prompt(result.disagreements, @settings) }
-  claim are_timed_from(result.disagreements, old @unchecked_flips)
+  claim if (old self).is_valid() { are_timed_from(result.disagreements, old @unchecked_flips) }
   claim if @status == :safe_stop { old @status == :safe_stop or result.disagreements.size > 0 }
   claim before false_alarm() { not (old self).is_valid() }
   claim @instructions_done() >= (old self).instructions_done() + result.outputs.size
@@ -495,7 +580,10 @@ fn Pair.run_cycles(edit self, cycles: Size) -> Report {
       old @status == :safe_stop or report.disagreements.size > 0
     }
 
-    invariant are_timed_from(report.disagreements, old @unchecked_flips)
+    invariant if (old self).is_valid() {
+      are_timed_from(report.disagreements, old @unchecked_flips)
+    }
+
     invariant every flip in @unchecked_flips { (old @unchecked_flips).has(flip) }
     invariant if (old self).is_protected() { @is_on_course() }
 
@@ -579,6 +667,11 @@ fn Pair.flip_stuck_bits(edit self) {
 
 // A delay counts from the earliest flip, so a later one that's compared along with it isn't kept.
 fn Pair.record_flip(edit self, side: Side) {
+  claim if (old self).has_first_flips(@cycle) and (old self).flips_precede(@cycle + 1) {
+    @has_first_flips(@cycle)
+  }
+
+  proof flipping_keeps_first_flips(@queue.items(), @first_lead_flip, @unchecked_flips, @cycle, side)
   edit first = if side == :lead { @first_lead_flip } else { @first_trail_flip }
   if first is none { first = @cycle }
   @unchecked_flips = proof_only(@unchecked_flips + [Flip { cycle: @cycle, side }])
@@ -595,7 +688,10 @@ inline fn Pair.tick(edit self, edit report: Report) {
     are_prompt(report.disagreements, @settings)
   }
 
-  claim are_timed_from(report.disagreements[old report.disagreements.size..], old @unchecked_flips)
+  claim if was_ready {
+    are_timed_from(report.disagreements[old report.disagreements.size..], old @unchecked_flips)
+  }
+
   claim before false_alarm() { not was_ready }
   claim every flip in @unchecked_flips { (old @unchecked_flips).has(flip) }
 
@@ -613,7 +709,13 @@ inline fn Pair.tick(edit self, edit report: Report) {
       )
     }
 
+    prove if was_ready {
+      @is_mid_cycle() and @oldest_cycle(@cycle) == @cycle - @settings.lag
+    }
+
     effect = @step_trail()
+    prove if was_ready { @is_mid_cycle() }
+    prove if was_ready { @trail_has_followed(effect) }
     @compare(effect, edit report)
   }
 }
@@ -634,6 +736,9 @@ fn Pair.step_lead(edit self) {
   }
 
   claim if (old self).checks_in_time(@cycle - 1) { @checks_in_time(@cycle) }
+  claim if (old self).has_first_flips(@cycle - 1) and @flips_precede(@cycle) {
+    @has_first_flips(@cycle)
+  }
 
   // The queue gets nothing but what the lead has just done, and misses none of its writes.
   claim every at in 0..(old @queue.size) { @queue.get(at) == (old @queue).get(at) }
@@ -660,26 +765,12 @@ fn Pair.step_lead(edit self) {
 
   @until_check -= 1
   is_queued = effect != :nothing or @until_check == 0
-  @in_flight = proof_only(
-    @in_flight + [
-      LeadStep {
-        cycle: @cycle,
-        before,
-        effect,
-        state: @lead,
-        first_flip: @first_lead_flip,
-        is_queued,
-      },
-    ]
-  )
+  proposal = Proposal { cycle: @cycle, effect, state: @lead, first_flip: @first_lead_flip }
+  proof stepping_keeps_first_flips(@queue.items(), @unchecked_flips, proposal)
+  @in_flight = proof_only(@in_flight + [lead_step(before, proposal, is_queued)])
   if is_queued {
-    @queue.push_back(Proposal {
-      cycle: @cycle,
-      effect,
-      state: @lead,
-      first_flip: @first_lead_flip.take(),
-    })
-
+    @queue.push_back(proposal)
+    @first_lead_flip = none
     @until_check = @settings.check_interval
   }
 }
@@ -744,7 +835,10 @@ fn Pair.compare(edit self, effect: Effect, edit report: Report) {
     are_prompt(report.disagreements, @settings)
   }
 
-  claim are_timed_from(report.disagreements[old report.disagreements.size..], old @unchecked_flips)
+  claim if (old self).is_mid_cycle() {
+    are_timed_from(report.disagreements[old report.disagreements.size..], old @unchecked_flips)
+  }
+
   claim every flip in @unchecked_flips { (old @unchecked_flips).has(flip) }
   claim if (old self).is_mid_cycle()
       and (old self).has_stepped_on_course(effect)
@@ -808,7 +902,10 @@ fn Pair.compare(edit self, effect: Effect, edit report: Report) {
       oldest.input(@fed, oldest.before.state.inputs_read),
     )
     oldest_step_comes_first(@in_flight, @cycle)
+    first_flip_is_next(@queue.items(), @first_lead_flip, @unchecked_flips, @cycle)
+    no_flips_are_first(@cycle)
     if @queue.size > 0 {
+      release_keeps_first_flips(@queue.items(), @first_lead_flip, @unchecked_flips, @cycle)
       release_is_unseen(@queue.items(), agreed_writes(@comparisons), @lead_machine().writes)
     }
   }
@@ -838,7 +935,9 @@ fn Pair.compare(edit self, effect: Effect, edit report: Report) {
       prove @lead_carries_on()
       prove @lead_is_sound(@cycle)
       prove @checks_in_time(@cycle)
-      prove @trail_follows(@cycle - @in_flight.size + 1)
+      prove @is_paced(0)
+      prove @has_first_flips(@cycle)
+      prove @trail_follows(@oldest_cycle(@cycle))
     }
   } else {
     report.disagreements.push(@disagree(proposal.effect, effect))
@@ -879,7 +978,7 @@ fn Pair.commit(edit self, effect: Effect) -> Output? {
     inputs: @inputs,
     checkpoint: @trail,
     first_trail_flip: none,
-    unchecked_flips: @unchecked_flips,
+    unchecked_flips: left_by_comparing(old @unchecked_flips, @cycle - @settings.lag),
   })
 
   claim has_consumed(old @inputs, @inputs, @trail.inputs_read - old @checkpoint.inputs_read)
@@ -895,8 +994,7 @@ fn Pair.commit(edit self, effect: Effect) -> Output? {
   for _ in @checkpoint.inputs_read..@trail.inputs_read { @inputs.pop_front() }
   @checkpoint = @trail
   @first_trail_flip = none
-  @unchecked_flips =
-    proof_only(@unchecked_flips.filter(flip => not flip.is_compared_by(@cycle, @settings.lag)))
+  @unchecked_flips = proof_only(left_by_comparing(@unchecked_flips, @cycle - @settings.lag))
 
   match effect {
     :nothing => {}

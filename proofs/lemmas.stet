@@ -26,3 +26,31 @@ proof fn steps_stay_sound(steps: [LeadStep], program: [Instruction], fed: [u16],
   require every step in steps { step.state.inputs_read <= kept }
   claim are_sound(steps, program, fed[..kept])
 }
+
+// Going back to a proposal leaves the steps up to its own, and so just the proposals up to it.
+proof fn earlier_steps_stay(steps: [LeadStep], count: Int, undone: Size) {
+  require 1 <= count <= proposals(steps).size
+
+  spec left = steps_through(steps, count, undone)
+  spec last = left.size - 1
+  claim 1 <= left.size <= steps.size
+    and left == steps[..last] + [LeadStep { ..steps[last], undone }]
+  claim steps[last].proposal() == proposals(steps)[count - 1]
+  claim proposals(left)
+    == proposals(steps)[..count - 1] + [Proposal { ..proposals(steps)[count - 1], undone }]
+
+  decreases steps.size
+
+  earlier = steps[..steps.size - 1]
+  if proposals(earlier).size >= count { earlier_steps_stay(earlier, count, undone) }
+}
+
+// Looking in the queue, and then in memory, gives what the steps in flight have written.
+proof fn lead_sees_its_steps(steps: [LeadStep], released: [Effect]) {
+  require writes_carry_over(steps), if steps.size > 0 { steps[0].before.writes == released }
+  require every step in steps { step.is_queued or step.effect == :nothing }
+  claim lead_sees(proposals(steps), released, steps.last()?.after().writes else released)
+  decreases steps.size
+
+  if steps.size > 0 { lead_sees_its_steps(steps[..steps.size - 1], released) }
+}

@@ -24,10 +24,17 @@ spec fn Behavior.is_undisturbed(self, program: [Instruction], inputs: [u16], cou
     }
 }
 
+spec fn has_undisturbed_memory(pair: Pair, program: [Instruction], inputs: [u16]) -> Bool {
+  writes = undisturbed(program, inputs, pair.instructions_done()).writes
+  pair.words().size == 65_536
+    and every at in 0..65_536 { pair.words()[at] == word_after(writes, u16(at)) }
+}
+
 // The same of a run whose faults were all in one core.
 proof fn shows_no_fault(run: Run, side: Side, inputs: [u16], behavior: Behavior) {
   require run.has_run(side, inputs), run.outputs.size < run.output_limit, behavior.is_of(run)
   claim behavior.is_undisturbed(run.pair.source(), inputs, run.pair.instructions_done())
+  claim has_undisturbed_memory(run.pair, run.pair.source(), inputs)
 
   writes = undisturbed(run.pair.source(), inputs, run.pair.instructions_done()).writes
   outputs_are_sent(run.outputs, writes)
@@ -82,6 +89,9 @@ proof fn is_not_wrong(
   require expected.is_undisturbed(program, inputs, expected_count)
   require expected.status is :waiting | :halted | :trapped
   claim not behavior.is_wrong(expected)
+  claim if behavior.status is :waiting | :halted | :trapped {
+    undisturbed(program, inputs, count) == undisturbed(program, inputs, expected_count)
+  }
 
   goes_on_from(program, inputs, min(count, expected_count), max(count, expected_count))
 }
