@@ -59,6 +59,15 @@ spec fn steps_through(steps: [LeadStep], count: Int, undone: Size) -> [LeadStep]
   earlier + [LeadStep { ..last, undone }]
 }
 
+// Whether each proposal that had read at most this many inputs has kept its place and its cycle.
+spec fn keeps_proposals(before: [Proposal], after: [Proposal], inputs: Int) -> Bool {
+  every at in 0..before.size {
+    if before[at].state.inputs_read <= inputs {
+      at < after.size and after[at] == Proposal { ..before[at], undone: after[at].undone }
+    }
+  }
+}
+
 // The trailing core, with the writes that have been released.
 spec fn Pair.trail_machine(self) -> Machine {
   Machine { state: @trail.state(), writes: agreed_writes(@comparisons) }

@@ -225,6 +225,17 @@ pub fn Pair.take_back(edit self, count: Size) -> List<u16> fails Stopped {
   // No core goes on with an input that came back.
   claim if succeeds and not result.is_empty() { not @has_read_past(@inputs.size) }
 
+  // With no faults, each write from before the read is still queued, for the cycle when it was due.
+  claim if succeeds and (old self).is_faultless() {
+    keeps_proposals((old @queue).items(), @queue.items(), @inputs_consumed() + @inputs.size)
+  }
+
+  // If a core has read one, either the lead goes back to a proposal or both go to the checkpoint.
+  claim if succeeds and not result.is_empty() and (old self).has_read_past(@inputs.size) {
+    (@trail == old @trail and @queue.last()?.state == @lead)
+      or (@trail == @checkpoint and @lead_before(0).state == @checkpoint.state())
+  }
+
   // Nothing else changes, except that the cores go back if they have to.
   claim if succeeds and not result.is_empty() and (old self).has_read_past(@inputs.size) {
     identical(self, Pair {
@@ -272,9 +283,30 @@ fn Pair.undo_reads(edit self, kept: Size) {
   claim every flip in @unchecked_flips { (old @unchecked_flips).has(flip) }
   claim not @has_read_past(kept)
   claim if @queue.is_empty() { @is_at_checkpoint() }
+  claim if (old self).is_faultless() {
+    keeps_proposals((old @queue).items(), @queue.items(), @inputs_consumed() + kept)
+  }
+
+  claim if (old self).is_faultless() and @queue.is_empty() {
+    every proposal in (old @queue).items() {
+      proposal.state.inputs_read > @inputs_consumed() + kept
+    }
+  }
+
+  proof if @is_faultless() and @in_flight.size > 0 {
+    prove @trail.state() == @in_flight[0].before.state
+    prove @trail.inputs_read <= @in_flight[0].state.inputs_read
+    prove every step in @in_flight { @trail.inputs_read <= step.state.inputs_read }
+    prove every proposal in @queue.items() { @trail.inputs_read <= proposal.state.inputs_read }
+  }
 
   var staying = @queue.size
-  while staying > 0 and @inputs_read_by(@queue[staying - 1].state) > kept { staying -= 1 }
+  while staying > 0 and @inputs_read_by(@queue[staying - 1].state) > kept {
+    invariant every at in staying..@queue.size { @inputs_read_by(@queue[at].state) > kept }
+
+    staying -= 1
+  }
+
   if staying == 0 or @inputs_read_by(@trail) > kept { @rewind() } else { @send_lead_back(staying) }
 }
 
