@@ -160,7 +160,7 @@ spec fn Pair.has_reason_to_stop(self) -> Bool {
 }
 
 // What's true of every pair between calls. `new` makes it so, and each public method keeps it so.
-spec fn Pair.is_valid(self) -> Bool {
+internal spec fn Pair.is_valid(self) -> Bool {
   @keeps_records()
     and @has_reason_to_stop()
     and @queue.size <= @settings.lag
@@ -209,7 +209,13 @@ spec fn Pair.flips_are_in(self, side: Side) -> Bool {
   every flip in @unchecked_flips { flip.side == side }
 }
 
-spec fn Pair.has_an_unflipped_core(self) -> Bool { @flips_are_in(:lead) or @flips_are_in(:trail) }
+// Whether one core will come to the next comparison with no flip. The lead already has, if its
+// oldest proposal is from before its flips.
+spec fn Pair.has_an_unflipped_core(self) -> Bool {
+  @flips_are_in(:lead)
+    or @flips_are_in(:trail)
+    or (@queue.size > 0 and not @lead_was_flipped(@queue[0].cycle))
+}
 
 // Whether those flips are in this core, and so is each stuck bit.
 spec fn Pair.faults_are_in(self, side: Side) -> Bool {
@@ -217,8 +223,22 @@ spec fn Pair.faults_are_in(self, side: Side) -> Bool {
 }
 
 // Whether it's on course, and one core is left to show up the other's faults.
-spec fn Pair.is_protected(self) -> Bool {
-  @is_valid() and @is_on_course() and (@faults_are_in(:lead) or @faults_are_in(:trail))
+internal spec fn Pair.is_protected(self) -> Bool {
+  @is_valid()
+    and @is_on_course()
+    and (@faults_are_in(:lead)
+      or @faults_are_in(:trail)
+      or (not @has_stuck_bits and @has_an_unflipped_core()))
+}
+
+// Whether no cycle has run since the pair was new, or since its last disagreement.
+internal spec fn Pair.has_just_started(self) -> Bool {
+  @cycle == 0 or (@comparisons.last() is some(last) and last.disagrees() and last.cycle == @cycle)
+}
+
+// At an interval of 1, the lead is always a proposal ahead, unless the cores have just started.
+internal spec fn Pair.is_apart(self) -> Bool {
+  @settings.check_interval > 1 or not @queue.is_empty() or @has_just_started()
 }
 
 // Whether it's running, with no stuck bit and no flip that's still to be compared.
@@ -228,11 +248,12 @@ internal spec fn Pair.is_faultless(self) -> Bool {
 
 // What proved.stet and a campaign keep track of, from one call to the next.
 internal spec fn Pair.has_run(self, faulty: Side, inputs: [u16], outputs: [Output]) -> Bool {
-  @is_valid()
-    and @is_on_course()
-    and @faults_are_in(faulty)
-    and @fed == inputs
-    and agreed_outputs(@comparisons) == outputs
+  @is_valid() and @is_on_course() and @faults_are_in(faulty) and @has_kept(inputs, outputs)
+}
+
+// Whether it has had just these inputs, and released just these outputs.
+internal spec fn Pair.has_kept(self, inputs: [u16], outputs: [Output]) -> Bool {
+  @fed == inputs and agreed_outputs(@comparisons) == outputs
 }
 
 internal spec fn Pair.released(self) -> [Output] { agreed_outputs(@comparisons) }

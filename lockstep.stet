@@ -141,6 +141,13 @@ pub type Pair {
   claim every pub method {
     if (old self).is_protected() { @is_on_course() }
   }
+  claim every pub method except [flip, stick] {
+    if (old self).is_protected() { @is_protected() }
+  }
+  // Nothing but a retry leaves the cores at the same instruction with nothing to compare.
+  claim every pub method {
+    if (old self).is_valid() and (old self).is_apart() { @is_apart() }
+  }
 
 // Returns the byte program for these instructions.
 pub fn encode(program: [Instruction]) -> List<u8> {
@@ -281,6 +288,7 @@ fn Pair.undo_reads(edit self, kept: Size) {
   claim if was_ready { @is_valid() }
   claim if was_ready and (old self).is_on_course() { @is_on_course() }
   claim every flip in @unchecked_flips { (old @unchecked_flips).has(flip) }
+  claim if was_ready and (old self).has_an_unflipped_core() { @has_an_unflipped_core() }
   claim not @has_read_past(kept)
   claim if @queue.is_empty() { @is_at_checkpoint() }
   claim if (old self).is_faultless() {
@@ -406,7 +414,7 @@ fn Pair.set_cores_apart(edit self) {
 
   claim if was_ready { @is_valid() }
   claim if was_ready and (old self).is_on_course() { @is_on_course() }
-  claim @unchecked_flips.is_empty()
+  claim @unchecked_flips.is_empty() and @is_apart()
   claim not @has_read_past(@inputs.size)
 
   proof no_flips_are_first(@cycle - 1)
@@ -566,6 +574,7 @@ pub fn Pair.run(edit self, cycles: Size) -> Report {
     invariant if (old self).is_valid() { @is_valid() }
     invariant every flip in @unchecked_flips { (old self).accounts_for(flip) }
     invariant if (old self).is_protected() { @is_on_course() }
+    invariant if (old self).is_valid() and (old self).is_apart() { @is_apart() }
 
     if @status != :running { break }
     @flip_stuck_bits()
@@ -581,7 +590,8 @@ pub fn Pair.run(edit self, cycles: Size) -> Report {
 // pair a tenth of its speed.
 fn Pair.run_cycles(edit self, cycles: Size) -> Report {
   claim if (old self).is_valid() { @is_valid() }
-  claim if (old self).is_protected() { @is_on_course() }
+  claim if (old self).is_protected() { @is_protected() }
+  claim if (old self).is_valid() and (old self).is_apart() { @is_apart() }
   claim if old @status != :running { identical(self, old self) and result == Report {} }
   claim @status != :running or @cycle == old @cycle + cycles
   claim old @cycle <= @cycle <= old @cycle + cycles
@@ -617,7 +627,10 @@ fn Pair.run_cycles(edit self, cycles: Size) -> Report {
     }
 
     invariant every flip in @unchecked_flips { (old @unchecked_flips).has(flip) }
-    invariant if (old self).is_protected() { @is_on_course() }
+
+    invariant if (old self).is_protected() { @is_protected() }
+    invariant @instructions_done() >= (old self).instructions_done() + report.outputs.size
+    invariant if (old self).is_valid() and (old self).is_apart() { @is_apart() }
 
     if @status != :running { break }
     @tick(edit report)
@@ -715,7 +728,10 @@ inline fn Pair.tick(edit self, edit report: Report) {
   spec was_ready = (old self).is_valid() and old @status == :running
 
   claim if was_ready { @is_valid() }
-  claim if was_ready and (old self).is_protected() { @is_on_course() }
+  claim if was_ready and (old self).is_protected() { @is_protected() }
+  claim @instructions_done() - (old self).instructions_done()
+    >= report.outputs.size - old report.outputs.size
+  claim if was_ready { @is_apart() }
   claim if was_ready and are_prompt(old report.disagreements, @settings) {
     are_prompt(report.disagreements, @settings)
   }
@@ -771,6 +787,8 @@ fn Pair.step_lead(edit self) {
   claim if (old self).has_first_flips(@cycle - 1) and @flips_precede(@cycle) {
     @has_first_flips(@cycle)
   }
+
+  claim if old @until_check == 1 { @queue.size > old @queue.size }
 
   // The queue gets nothing but what the lead has just done, and misses none of its writes.
   claim every at in 0..(old @queue.size) { @queue.get(at) == (old @queue).get(at) }
@@ -877,6 +895,12 @@ fn Pair.compare(edit self, effect: Effect, edit report: Report) {
       and (old self).has_an_unflipped_core() {
     @is_on_course()
   }
+
+  claim if (old self).is_mid_cycle() and (old self).has_an_unflipped_core() {
+    @has_an_unflipped_core()
+  }
+
+  claim if not disagree { @queue.size == old @queue.size - Int(agree) }
 
   // A write is released exactly when both cores produced it, and nothing else is.
   claim every address: u16 {

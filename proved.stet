@@ -1,5 +1,5 @@
-// The rule that users rely on most, stated of the public calls alone. This file is only here for
-// its proof, and the package's users can't import it.
+// The rules that users rely on most, stated of the public calls alone. This file is only here for
+// its proofs, and the package's users can't import it.
 
 import ./lockstep {
   Bit, BitValue, Effect, Instruction, InvalidProgram, Output, Pair, Register, Settings, Side,
@@ -29,10 +29,15 @@ pub fn flip_one_core(
   claim if program.size <= 65_536 { succeeds }
   claim if succeeds { result.matches_one_core(program) }
 
+  claim if succeeds {
+    result.pair.has_run(side, result.inputs, result.outputs) and result.pair.is_apart()
+  }
+
   var trial = Trial { pair: Pair(lockstep.encode(program), settings) }
   for action in actions {
     invariant trial.pair.source() == program
       and trial.pair.has_run(side, trial.inputs, trial.outputs)
+      and trial.pair.is_apart()
 
     trial.take_action(action, side)
   }
@@ -40,11 +45,39 @@ pub fn flip_one_core(
   trial
 }
 
+// Flips the same bit in both cores, of a pair that any such calls have left with no fault, and then
+// makes any calls that aren't faults.
+pub fn Trial.flip_both_cores(edit self, register: Register, bit: Bit, actions: [Action]) {
+  proved require @pair.has_run(:lead, @inputs, @outputs)
+    and @pair.has_run(:trail, @inputs, @outputs)
+  proved require @pair.is_apart() and not @pair.has_just_started()
+  proved require @pair.settings.check_interval == 1
+  proved require every action in actions { action is :run(_) | :feed(_) | :take_back(_) | :reset }
+  claim @matches_one_core((old @pair).source())
+
+  @pair.flip(:lead, register, bit) catch _ {}
+  @pair.flip(:trail, register, bit) catch _ {}
+  for action in actions {
+    invariant @pair.source() == (old @pair).source()
+      and @pair.is_protected()
+      and @pair.has_kept(@inputs, @outputs)
+
+    @take_action(action, :lead)
+  }
+}
+
 fn Trial.take_action(edit self, action: Action, side: Side) {
   claim if (old @pair).has_run(side, old @inputs, old @outputs) {
     @pair.has_run(side, @inputs, @outputs)
   }
 
+  claim if (old @pair).is_protected()
+      and (old @pair).has_kept(old @inputs, old @outputs)
+      and action is not :flip(_, _) | :stick(_, _, _) {
+    @pair.is_protected() and @pair.has_kept(@inputs, @outputs)
+  }
+
+  claim if (old @pair).is_valid() and (old @pair).is_apart() { @pair.is_apart() }
   claim @pair.source() == (old @pair).source()
 
   match action {
