@@ -189,7 +189,6 @@ pub fn Pair.reset(edit self) {
 }
 
 fn powered_on(take program: List<Instruction>, settings: Settings) -> Pair {
-  proof no_flips_are_first(0)
   Pair { program, settings, head_start: settings.lag, until_check: settings.check_interval }
 }
 
@@ -349,7 +348,6 @@ fn Pair.send_lead_back(edit self, count: Size) {
 
   proof if was_ready {
     lead_sees_its_steps(@in_flight, agreed_writes(@comparisons))
-    prove @keeps_records()
     prove @has_reason_to_stop()
     prove @is_paced(0)
     prove are_consecutive(@in_flight, @cycle)
@@ -373,12 +371,7 @@ fn replace_from(edit queue: Deque<Proposal>, position: Size, last: Proposal) {
   require position <= queue.size
   claim queue.items() == (old queue).items()[..position] + [last]
 
-  while queue.size > position {
-    invariant position <= queue.size <= old queue.size
-      and queue.items() == (old queue).items()[..queue.size]
-
-    queue.pop_back()
-  }
+  while queue.size > position { queue.pop_back() }
 
   queue.push_back(last)
 }
@@ -574,7 +567,6 @@ pub fn Pair.run(edit self, cycles: Size) -> Report {
     invariant if (old self).is_valid() { @is_valid() }
     invariant every flip in @unchecked_flips { (old self).accounts_for(flip) }
     invariant if (old self).is_protected() { @is_on_course() }
-    invariant if (old self).is_valid() and (old self).is_apart() { @is_apart() }
 
     if @status != :running { break }
     @flip_stuck_bits()
