@@ -145,7 +145,9 @@ These hold for every program, setting and order of calls.
 - **The cores never disagree unless a bit was flipped,** by a caller or by being stuck.
 - **Each flip is compared or undone within `lag + check_interval` cycles,** unless the pair stops first. Each reported delay is from 1 to that many cycles. With no stuck bit, it's the time since a flip that was still to be compared.
 - **A safe stop comes exactly when there have been more than `max_retries` disagreements with no progress.**
-- **`take_back` returns the newest inputs that aren't consumed, in order, and the pair no longer has them,** so none comes back twice. It returns `count` of them, or all if there are fewer, and changes nothing if that's none. Both cores go back to the checkpoint exactly when one has read an input that comes back. The cycle, the status, the retries, memory, the stuck bits and the count of consumed inputs stay as they are.
+- **`take_back` returns the newest inputs that aren't consumed, in order, and the pair no longer has them,** so none comes back twice. It returns `count` of them, or all if there are fewer, and changes nothing if that's none. The cores are disturbed only if one has read an input that comes back, and then neither goes on with it. The cycle, the status, the retries, memory, the stuck bits and the count of consumed inputs stay as they are.
+- **With no faults, `take_back` moves no write that comes before the inputs taken back.** Each one that's queued stays queued, for the cycle when it was due.
+- **With `check_interval: 1`, one flip that hits both cores in the same cycle never changes what the program does,** except before the first cycle or just after a retry. That's for a pair with no stuck bit and no other flip that's still to be compared, whatever is fed, taken back or run before and after it.
 - After a safe stop, a halt or a trap, `run`, `feed`, `take_back`, `flip`, `stick` and `free` change nothing and release nothing. Until then, each is accepted. A waiting pair stands still, and is `:running` again once it's fed an input.
 - `reset` clears any stop, zeroes memory, the registers and the counts, drops the inputs, and keeps the program, the settings and the stuck bits.
 - Before each cycle, every stuck bit is set to the value that it's stuck at, and no other bit changes. `stick` and `free` affect only the bit that they name, and leave the registers as they are. Nothing else sticks or frees a bit.
@@ -158,16 +160,17 @@ The compiler also checks that making a checkpoint or a retry allocates nothing, 
 - They compare the cores with machine/meaning.stet, which is the table above written out by hand. A mistake in both it and the core would only show in the tests.
 - They're about calls that return. The counts of cycles, instructions, inputs and a trial's retries are checked for overflow at run time, and would panic past 2^56.
 - They don't say that the pair gets anything done, even with no faults. That the lead reads an input when there is one, and doesn't go on waiting, is only tested. Enough flips can always force a safe stop or make a trial late.
-- Going back to the checkpoint undoes any flip that hadn't been compared. That only a retry or `take_back` sends the cores back is only tested.
+- Going back undoes flips that hadn't been compared. That only a retry or `take_back` sends a core back is only tested, and so is how far `take_back` sends it when there are faults.
 
-To read them, start with proved.stet, which states the first rule of the public calls alone. The rest are the claims in lockstep.stet, whose terms history.stet and in_flight.stet define, and those in campaign.stet. Most start from `is_valid`, which `Pair(…)` is proved to make true and every call to keep true.
+To read them, start with proved.stet, which states the first rule, and the one for a flip in both cores, of the public calls alone. The rest are the claims in lockstep.stet, whose terms history.stet, in_flight.stet and first_flips.stet define, and those in campaign.stet. Most start from `is_valid`, which `Pair(…)` is proved to make true and every call to keep true.
 
 ## What's only tested
 Random programs, inputs, take-backs, flips and stuck bits, with lags of up to 300, are compared with a slow pair that copies whole machines, and with a single undisturbed core. Random campaigns are compared with making each trial's faults by hand, a cycle at a time. That, and examples, cover the rest:
 - That a checkpoint or a retry doesn't copy memory into space that's already there. test/no_copy.stet times each kind against a real copy.
 - The exact timing: how many instructions a number of cycles gets through, when the cores are compared if nothing is written, and that a delay counts from the earliest flip, if there were several.
 - That a stuck bit's flips are timed just as a caller's would be, and so which cycle a delay counts from when a bit is stuck.
-- Which faults in both cores get through.
+- Which other faults in both cores get through.
+- That a refusal's memory doesn't grow with the deadline, or a stuck trial's with its cycles. test/steady_memory.stet measures both.
 - That a trial's result is what making its faults by hand gives, whatever the other trials are. That includes when each fault is made, which outcome it gets (even that a wrong trial is called wrong), and whether it's dangerous.
 - When a campaign is refused, which trials a sweep has, and the summary's counts.
 - That the opcodes and the bytes' layout are those above, and which error a bad program gets.
