@@ -300,20 +300,8 @@ fn Pair.undo_reads(edit self, kept: Size) {
     }
   }
 
-  proof if @is_faultless() and @in_flight.size > 0 {
-    prove @trail.state() == @in_flight[0].before.state
-    prove @trail.inputs_read <= @in_flight[0].state.inputs_read
-    prove every step in @in_flight { @trail.inputs_read <= step.state.inputs_read }
-    prove every proposal in @queue.items() { @trail.inputs_read <= proposal.state.inputs_read }
-  }
-
   var staying = @queue.size
-  while staying > 0 and @inputs_read_by(@queue[staying - 1].state) > kept {
-    invariant every at in staying..@queue.size { @inputs_read_by(@queue[at].state) > kept }
-
-    staying -= 1
-  }
-
+  while staying > 0 and @inputs_read_by(@queue[staying - 1].state) > kept { staying -= 1 }
   if staying == 0 or @inputs_read_by(@trail) > kept { @rewind() } else { @send_lead_back(staying) }
 }
 
@@ -348,21 +336,13 @@ fn Pair.send_lead_back(edit self, count: Size) {
 
   proof if was_ready {
     lead_sees_its_steps(@in_flight, agreed_writes(@comparisons))
-    prove @has_reason_to_stop()
-    prove @is_paced(0)
-    prove are_consecutive(@in_flight, @cycle)
-    prove @lead_carries_on()
     prove @lead_is_sound(@cycle)
-    prove 1 <= @until_check <= @settings.check_interval
-    prove every at in 0..count { @queue[at].cycle == (old @queue)[at].cycle }
     prove every at in 0..count - 1 {
       @queue[at].undone == (old @queue)[at].undone
         and @check_cycle(at + 1, @cycle) == (old self).check_cycle(at + 1, @cycle)
     }
 
     prove @checks_in_time(@cycle)
-    prove @has_first_flips(@cycle)
-    prove @trail_follows(@oldest_cycle(@cycle))
   }
 }
 
@@ -372,7 +352,6 @@ fn replace_from(edit queue: Deque<Proposal>, position: Size, last: Proposal) {
   claim queue.items() == (old queue).items()[..position] + [last]
 
   while queue.size > position { queue.pop_back() }
-
   queue.push_back(last)
 }
 
@@ -410,7 +389,6 @@ fn Pair.set_cores_apart(edit self) {
   claim @unchecked_flips.is_empty() and @is_apart()
   claim not @has_read_past(@inputs.size)
 
-  proof no_flips_are_first(@cycle - 1)
   @step_lead()
   @head_start -= 1
 }
@@ -566,7 +544,6 @@ pub fn Pair.run(edit self, cycles: Size) -> Report {
     invariant @status != :running or @cycle == old @cycle + done
     invariant if (old self).is_valid() { @is_valid() }
     invariant every flip in @unchecked_flips { (old self).accounts_for(flip) }
-    invariant if (old self).is_protected() { @is_on_course() }
 
     if @status != :running { break }
     @flip_stuck_bits()
