@@ -134,7 +134,7 @@ An instruction is four bytes: the opcode, `a * 16 + b` for its registers (`:pc` 
 | 17 | `:call(a, n)` | Goes to n, with the return position in a. `:move(:pc, a)` returns. |
 | 18, 19, 20 | `:jump_if_equal(a, b, n)`, `:jump_if_not_equal(a, b, n)`, `:jump_if_less(a, b, n)` | Goes to n if a = b, a ≠ b or a < b. |
 
-bench/main.stet measures 6 to 8 ns for a cycle of both cores, and about 60 ns for a flip with its retry. Each load of the lead searches the queue, so a lag in the thousands can make a cycle take microseconds.
+bench/main.stet measures 5 to 8 ns for a cycle of both cores, and about 60 ns for a flip with its retry. Each load of the lead searches the queue, so a lag in the thousands can make a cycle take microseconds.
 
 ## What's proved
 These hold for every program, setting and order of calls.

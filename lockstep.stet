@@ -784,11 +784,14 @@ fn Pair.step_lead(edit self) {
 
   @until_check -= 1
   is_queued = effect != :nothing or @until_check == 0
-  proposal = Proposal { cycle: @cycle, effect, state: @lead, first_flip: @first_lead_flip }
+
+  // Building this in every cycle, and not just when it's queued, would nearly double a cycle's
+  // time.
+  spec proposal = Proposal { cycle: @cycle, effect, state: @lead, first_flip: @first_lead_flip }
   proof stepping_keeps_first_flips(@queue.items(), @unchecked_flips, proposal)
   @in_flight = proof_only(@in_flight + [lead_step(before, proposal, is_queued)])
   if is_queued {
-    @queue.push_back(proposal)
+    @queue.push_back(Proposal { cycle: @cycle, effect, state: @lead, first_flip: @first_lead_flip })
     @first_lead_flip = none
     @until_check = @settings.check_interval
   }
