@@ -28,9 +28,9 @@ fn pump_program() -> List<u8> {
   ])
 }
 
-fn new_pump() -> Pair {
-  var pump = Pair(pump_program())
-  pump.feed(requests)
+fn new_pump(doses: [u16] = requests, settings: Settings = Settings {}) -> Pair {
+  var pump = Pair(pump_program(), settings)
+  pump.feed(doses)
   pump
 }
 

@@ -52,14 +52,8 @@ test "a halted pump gives no request back, and a reset drops them" {
   expect pump.take_back(1) == []
 }
 
-fn pump_with(doses: [u16], settings: Settings) -> Pair {
-  var pump = Pair(pump_program(), settings)
-  pump.feed(doses)
-  pump
-}
-
 test "a flip in both cores just after a correction is found, if they're compared in every cycle" {
-  var pump = pump_with([60, 35], Settings { check_interval: 1 })
+  var pump = new_pump([60, 35], Settings { check_interval: 1 })
   expect pump.run(11).outputs == [Output { cycle: 11, device: motor, value: 60 }]
   expect pump.take_back(1) == [35]
   pump.feed([70])
@@ -72,7 +66,7 @@ test "a flip in both cores just after a correction is found, if they're compared
 }
 
 test "canceling a later dose doesn't hold back an earlier one" {
-  var pump = pump_with([20, 35], Settings { lag: 4 })
+  var pump = new_pump([20, 35], Settings { lag: 4 })
   expect pump.run(11) == Report {}
   expect pump.take_back(1) == [35]
   expect pump.run(deadline) == Report { outputs: [Output { cycle: 13, device: motor, value: 20 }] }
@@ -80,7 +74,7 @@ test "canceling a later dose doesn't hold back an earlier one" {
 }
 
 test "nor does correcting it again and again" {
-  var pump = pump_with([20, 35], Settings { lag: 4 }), outputs = List<Output>()
+  var pump = new_pump([20, 35], Settings { lag: 4 }), outputs = List<Output>()
   expect pump.run(12) == Report {}
   for _ in 0..1000 {
     _ = pump.take_back(1)

@@ -3,12 +3,13 @@
 import lockstep { Settings }
 import lockstep/campaign { Campaign }
 
+import ../tests/programs { doubler }
+
 fn main() {
-  doubler = lockstep.encode([:input(:r1), :add(:r1, :r1), :output(:r1, 1), :jump(0)])
   inputs = List.filled_by(100, at => u16(at + 1))
 
   start = Clock.monotonic()
-  results = Campaign(doubler, Settings {}, inputs, 1000).sweep(:lead, :flip)
+  results = Campaign(doubler(), Settings {}, inputs, 1000).sweep(:lead, :flip)
   summary = results.summary()
   elapsed = Clock.monotonic() - start
 

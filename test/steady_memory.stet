@@ -6,6 +6,8 @@ import unix { Process }
 import lockstep { Instruction, Settings }
 import lockstep/campaign { Campaign, Fault, ReferenceStillRunning }
 
+import ../tests/programs { doubler }
+
 const billion = 1_000_000_000
 const few_cycles = 1000
 const many_cycles = 20_000_000
@@ -56,9 +58,8 @@ fn check_refusals() {
 
 // The doubler never gets to an input or an output, so only the check interval has it compared.
 fn run_stuck_trial(check_interval: Int, deadline: Size) {
-  doubler = lockstep.encode([:input(:r1), :add(:r1, :r1), :output(:r1, 1), :jump(0)])
   settings = Settings { check_interval }
-  campaign = Campaign(doubler, settings, [21, 50], deadline) catch e { panic("{e}") }
+  campaign = Campaign(doubler(), settings, [21, 50], deadline) catch e { panic("{e}") }
   stuck = Fault { cycle: 0, target: :both, register: :pc, bit: 0, kind: :stuck_at_1 }
   trial = campaign.run([[stuck]]).trials[0]
   if trial.outcome != :late or not trial.is_dangerous { panic("the trial is judged wrongly") }

@@ -1,7 +1,9 @@
 // How long a flip takes to be found, and which flips never are.
 
-import ../lockstep { Bit, Instruction, Pair, Register, Report, Settings, Side, encode }
-import ./programs { running_total, send_seven, values }
+import lockstep { Bit, Instruction, Pair, Register, Report, Settings, Side, encode }
+
+import ./helpers { values }
+import ./programs { running_total, send_seven }
 
 fn delays(report: Report) -> List<Int> { report.disagreements.map(found => found.delay) }
 

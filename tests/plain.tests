@@ -1,6 +1,6 @@
 // A slow and obvious processor to compare the package with. It shares only types with the package.
 
-import ../lockstep {
+import lockstep {
   Bit, BitValue, Disagreement, Effect, Instruction, Output, Register, Report, Settings, Side,
   Status,
 }

@@ -2,7 +2,8 @@
 
 import random { Rng }
 
-import ../lockstep { Bit, BitValue, Instruction, Output, Pair, Register, Settings, Side, encode }
+import lockstep { Bit, BitValue, Instruction, Output, Pair, Register, Settings, Side, encode }
+
 import ./plain { Machine, PlainPair }
 
 pub fn random_register(edit rng: Rng) -> Register {

@@ -1,7 +1,9 @@
 // When writes are released, and how the cores get their inputs.
 
-import ../lockstep { Instruction, Output, Pair, Report, Settings, Side, Stopped, encode }
-import ./programs { running_total, send_seven, values }
+import lockstep { Instruction, Output, Pair, Report, Settings, Side, Stopped, encode }
+
+import ./helpers { values }
+import ./programs { running_total, send_seven }
 
 test "an output is released when the trailing core produces it" {
   lag = each(1, 2, 5, 100)

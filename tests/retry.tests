@@ -1,7 +1,9 @@
 // Retries, the safe stop and reset.
 
-import ../lockstep { Disagreement, Pair, Register, Report, Settings, Side, Stopped, encode }
-import ./programs { running_total, send_seven, values }
+import lockstep { Disagreement, Pair, Register, Report, Settings, Side, Stopped, encode }
+
+import ./helpers { values }
+import ./programs { running_total, send_seven }
 
 test "a wrong output is retried, and the right one goes out once" {
   var pair = Pair(send_seven())

@@ -1,12 +1,9 @@
 // Bits that are stuck at 0 or 1.
 
-import ../lockstep { Disagreement, Output, Pair, Report, Side, Stopped, encode }
-import ./programs { doubler, send_seven, values }
+import lockstep { Disagreement, Pair, Report, Side, Stopped, encode }
 
-fn run_doubler(edit pair: Pair) -> Report {
-  pair.feed([21, 50])
-  pair.run(100)
-}
+import ./helpers { doubler_with, expect_waiting, sent, values }
+import ./programs { doubler, send_seven }
 
 fn forty_three_in(cycle: Size) -> Disagreement {
   Disagreement {
@@ -19,23 +16,18 @@ fn forty_three_in(cycle: Size) -> Disagreement {
 }
 
 test "a stuck bit outlasts retries and resets, until it's freed" {
-  var pair = Pair(doubler())
+  var pair = doubler_with([21, 50])
   pair.stick(:lead, :r1, 0, 1)
   for _ in 0..2 {
-    expect run_doubler(edit pair) == Report { disagreements: [5, 10, 15, 20].map(forty_three_in) }
+    expect pair.run(100) == Report { disagreements: [5, 10, 15, 20].map(forty_three_in) }
     expect pair.free(:lead, :r1, 0) fails Stopped { status: :safe_stop }
     pair.reset()
+    pair.feed([21, 50])
   }
 
   pair.free(:lead, :r1, 0)
-  expect run_doubler(edit pair) == Report {
-    outputs: [
-      Output { cycle: 5, device: 1, value: 42 },
-      Output { cycle: 9, device: 1, value: 100 },
-    ],
-  }
-
-  expect pair.status == :waiting and pair.cycle == 11
+  expect pair.run(100) == sent([(5, 42), (9, 100)])
+  expect_waiting(pair, cycle: 11, consumed: 2)
 }
 
 test "a stuck bit is only flipped before a cycle that runs" {
@@ -57,14 +49,14 @@ test "a stuck bit is only flipped before a cycle that runs" {
 }
 
 test "sticking a bit again replaces its value, and leaves other bits stuck" {
-  var pair = Pair(doubler())
+  var pair = doubler_with([21, 50])
   for side in Side.all {
     pair.stick(side, :r1, 15, 1)
     pair.stick(side, :r1, 2, 1)
     pair.stick(side, :r1, 2, 0)
   }
 
-  expect values(run_doubler(edit pair)) == [32_768 + 34, 32_768 + 96]
+  expect values(pair.run(100)) == [32_768 + 34, 32_768 + 96]
 }
 
 test "freeing leaves the register as it is, and is harmless if the bit wasn't stuck" {

@@ -1,22 +1,9 @@
 // Taking back inputs that were fed. The pump's cases are in demo/main.tests.
 
-import ../lockstep { Output, Pair, Report, Settings, Side, Stopped, encode }
-import ./programs { doubler, running_total, send_seven, values }
+import lockstep { Pair, Settings, Side, Stopped, encode }
 
-fn doubler_with(inputs: [u16], settings: Settings = Settings {}) -> Pair {
-  var pair = Pair(doubler(), settings)
-  pair.feed(inputs)
-  pair
-}
-
-// A report of these cycles and values for device 1, and of no disagreement.
-fn sent(outputs: [(Size, u16)]) -> Report {
-  Report { outputs: outputs.map(((cycle, value)) => Output { cycle, device: 1, value }) }
-}
-
-fn expect_waiting(pair: Pair, cycle: Size, consumed: Size) {
-  expect pair.status == :waiting and pair.cycle == cycle and pair.inputs_consumed() == consumed
-}
+import ./helpers { doubler_with, expect_waiting, sent, values }
+import ./programs { running_total, send_seven }
 
 test "the newest inputs come back in the order they were fed" {
   var pair = doubler_with([21, 50, 7, 9])

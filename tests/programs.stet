@@ -1,6 +1,7 @@
-// Programs that several tests run.
+// Programs that several tests run. This is an ordinary module, so that the scripts in test/ can
+// import it too.
 
-import ../lockstep { Instruction, Report, encode }
+import lockstep { encode }
 
 // Sends 7 to device 1 in its second cycle, and halts.
 pub fn send_seven() -> List<u8> { encode([:set(:r1, 7), :output(:r1, 1), :halt]) }
@@ -22,5 +23,3 @@ pub fn running_total() -> List<u8> {
     :jump(0),
   ])
 }
-
-pub fn values(report: Report) -> List<u16> { report.outputs.map(output => output.value) }
