@@ -8,8 +8,8 @@ import lockstep/campaign {
   Campaign, Fault, Kind, Outcome, ReferenceStillRunning, Target, TrialResult,
 }
 
+import ./generators { Scale, random_program, random_register, random_settings }
 import ./plain { Machine }
-import ./random_runs { Scale, random_program, random_register, random_settings }
 
 data Setup { program: List<Instruction>, settings: Settings, inputs: List<u16>, deadline: Size }
 
