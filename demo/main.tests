@@ -1,6 +1,6 @@
 import system { FakeLog, FakeStdout }
 
-import lockstep { Output, Side, Stopped }
+import lockstep { Output, Response, Side, Stopped }
 import lockstep/campaign { Fault, Outcome }
 
 test "the pump gives the right doses under every single flip in one core, and stops on a stuck bit" {
@@ -25,6 +25,18 @@ test "the pump gives the right doses under every single flip in one core, and st
     """)
 
   expect printed.ends_with("status: safe_stop, inputs consumed: 0\n  status after reset: running\n")
+}
+
+test "a safe stop can come after a dose is consumed and counted, and before it's delivered" {
+  var pump = new_pump([20, 35])
+  expect pump.run(10) == Report {}
+  pump.stick(:trail, :r5, 0, 1)
+
+  report = pump.run(deadline)
+  expect report.disagreements.map(found => (found.cycle, found.response))
+    == [(11, Response.retry), (14, :retry), (17, :retry), (20, :safe_stop)]
+  expect report.outputs == []
+  expect pump.status == :safe_stop and pump.inputs_consumed() == 1 and pump.read(0) == 20
 }
 
 test "a request that's taken back sets off no alarm" {

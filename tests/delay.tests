@@ -2,7 +2,7 @@
 
 import lockstep { Bit, Instruction, Pair, Register, Report, Settings, Side, encode }
 
-import ./helpers { values }
+import ./helpers { doubler_with, expect_waiting, sent, values }
 import ./programs { running_total, send_seven }
 
 fn delays(report: Report) -> List<Int> { report.disagreements.map(found => found.delay) }
@@ -55,6 +55,15 @@ test "a flip in the lead that's still ahead of the comparison isn't blamed, and 
   expect delays(pair.run(100)) == [1]
 }
 
+test "a flip in the lead after it has queued its halt is never found or undone" {
+  var pair = Pair(send_seven())
+  expect pair.run(3) == sent([])
+  pair.flip(:lead, :r1, 3)
+  expect pair.run(100) == sent([(4, 7)])
+  expect pair.status == :halted and pair.cycle == 5
+  expect pair.register(:lead, :r1) == 15 and pair.register(:trail, :r1) == 7
+}
+
 test "the lag exposes a flip that hits both cores in the same cycle" {
   var pair = Pair(send_seven())
   _ = pair.run(1)
@@ -94,4 +103,15 @@ test "comparing in every cycle stops a flip that hits both cores, once they're a
       expect values(before) + values(pair.run(1000)) == [1, 11, 111, 1111]
     }
   }
+}
+
+test "even then, two flips that each hit both cores can get through" {
+  var pair = doubler_with([21, 50], Settings { check_interval: 1 })
+  for _ in 0..2 {
+    expect pair.run(2) == sent([])
+    for side in Side.all { pair.flip(side, :r1, 0) }
+  }
+
+  expect pair.run(100) == sent([(5, 43), (9, 100)])
+  expect_waiting(pair, cycle: 11, consumed: 2)
 }

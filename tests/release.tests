@@ -2,7 +2,7 @@
 
 import lockstep { Instruction, Output, Pair, Report, Settings, Side, Stopped, encode }
 
-import ./helpers { values }
+import ./helpers { sent, values }
 import ./programs { running_total, send_seven }
 
 test "an output is released when the trailing core produces it" {
@@ -64,6 +64,13 @@ test "an input that arrives between the two cores' reads doesn't part them" {
   _ = pair.run(each(0..=5))
   pair.feed([9])
   expect values(pair.run(1000)) == [9] and pair.status == :waiting
+}
+
+test "the fields that an instruction doesn't use are ignored, unless one names no register" {
+  var pair = Pair([15, 23, 1, 0, 0, 119, 255, 255])
+  expect pair.run(100) == sent([(3, 0)])
+  expect pair.status == :halted and pair.cycle == 4
+  expect Pair([0, 8, 0, 0]) fails :unknown_instruction(0)
 }
 
 test "a program that runs off its end traps" {

@@ -1,6 +1,6 @@
 // Taking back inputs that were fed. The pump's cases are in demo/main.tests.
 
-import lockstep { Pair, Settings, Side, Stopped, encode }
+import lockstep { Pair, Report, Settings, Side, Stopped, encode }
 
 import ./helpers { doubler_with, expect_waiting, sent, values }
 import ./programs { running_total, send_seven }
@@ -92,6 +92,43 @@ test "a flip is still found, unless a core has read an input that comes back" {
   pair.flip(each(Side.all), :r5, 0)
   _ = pair.take_back(count)
   expect pair.run(100).retries() == if count == 2 { 0 } else { 1 }
+}
+
+// The lead reads the 7 in cycle 9, so taking it back then sends the lead back to its output of 100.
+fn flip_and_take_back(side: Side, flip_cycle: Size) -> Pair {
+  var pair = doubler_with([21, 50, 7], Settings { lag: 8 })
+  expect pair.run(flip_cycle) == sent([])
+  pair.flip(side, :r5, 0)
+  expect pair.run(9 - flip_cycle) == sent([])
+  expect pair.take_back(1) == [7]
+  pair
+}
+
+fn expect_one_retry(report: Report, cycle: Size, delay: Int) {
+  expect report.disagreements.map(found => (found.cycle, found.delay)) == [(cycle, delay)]
+  expect report.retries() == 1
+}
+
+test "sending the lead back undoes a flip that it has had since that point" {
+  var pair = flip_and_take_back(:lead, flip_cycle: 9)
+  expect pair.run(100) == sent([(11, 42), (15, 100)])
+  expect_waiting(pair, cycle: 19, consumed: 2)
+}
+
+test "sending the lead back leaves a flip in the trailing core to be found" {
+  var pair = flip_and_take_back(:trail, flip_cycle: 9)
+  report = pair.run(100)
+  expect_one_retry(report, cycle: 11, delay: 2)
+  expect report.outputs == sent([(22, 42), (26, 100)]).outputs
+  expect_waiting(pair, cycle: 28, consumed: 2)
+}
+
+test "sending the lead back leaves its earlier flip to be found" {
+  var pair = flip_and_take_back(:lead, flip_cycle: 5)
+  report = pair.run(100)
+  expect_one_retry(report, cycle: 15, delay: 10)
+  expect report.outputs == sent([(11, 42), (27, 100)]).outputs
+  expect_waiting(pair, cycle: 29, consumed: 2)
 }
 
 test "an input comes back that only a straying core has read" {

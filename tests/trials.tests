@@ -227,6 +227,15 @@ test "a sweep is the list of every single fault, by cycle, then register, then b
   expect campaign.sweep(target, kind) == campaign.run(trials)
 }
 
+test "a campaign on the empty program needs a deadline that lets it trap, and has no danger" {
+  expect Campaign([], Settings {}, [], 2) fails ReferenceStillRunning { deadline: 2 }
+
+  results = on_program([]).sweep(:lead, :flip)
+  expect results.trials.size == 384
+  expect results.summary()
+    == Summary { recovered: 128, latent: 256, coverage: Coverage { covered: 0, dangerous: 0 } }
+}
+
 test "the README's sweep covers every dangerous flip in the lead" {
   expect on_doubler().sweep(:lead, :flip).summary().coverage
     == Coverage { covered: 206, dangerous: 206 }
