@@ -162,7 +162,7 @@ The compiler also checks that making a checkpoint or a retry allocates nothing, 
 - They don't say that the pair gets anything done, even with no faults. That the lead reads an input when there is one, and doesn't go on waiting, is only tested. Enough flips can always force a safe stop or make a trial late.
 - Going back undoes flips that hadn't been compared. That only a retry or `take_back` sends a core back is only tested, and so is how far `take_back` sends it when there are faults.
 
-To read them, start with proved.stet, which states the first rule, and the one for a flip in both cores, of the public calls alone. The rest are the claims in lockstep.stet, whose terms history.stet, in_flight.stet and first_flips.stet define, and those in campaign.stet. Most start from `is_valid`, which `Pair(…)` is proved to make true and every call to keep true.
+To read them, start with proved.stet, which states the first rule, and the one for a flip in both cores, of the public calls alone. The rest are the claims in lockstep.stet, whose terms are defined in specs/, and those in campaign.stet. Most start from `is_valid`, which `Pair(…)` is proved to make true and every call to keep true.
 
 ## What's only tested
 Random programs, inputs, take-backs, flips and stuck bits, with lags of up to 300, are compared with a slow pair that copies whole machines, and with a single undisturbed core. Random campaigns are compared with making each trial's faults by hand, a cycle at a time. That, and examples, cover the rest:

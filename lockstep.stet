@@ -8,7 +8,7 @@ pub module
 
 must only panic explicitly
 
-part first_flips, history, in_flight, proofs/lemmas
+part specs/first_flips, specs/history, specs/in_flight, proofs/lemmas
 
 import ./machine/core { Core }
 import ./machine/instructions
@@ -82,9 +82,6 @@ type Proposal {
   // How many of the lead's next cycles `take_back` has undone. The trailing core sits them out.
   undone: Size = 0,
 }
-
-// A flip that was made after this cycle, and that no comparison has covered yet.
-type Flip { cycle: Size, side: Side }
 
 pub type Pair {
   program: List<Instruction>,
@@ -1068,11 +1065,4 @@ fn Pair.drop_unchecked(edit self) {
   @first_lead_flip = none
   @first_trail_flip = none
   @unchecked_flips = proof_only([])
-}
-
-// Whether `after` is `before` without its first `count` inputs.
-spec fn has_consumed(before: Deque<u16>, after: Deque<u16>, count: Int) -> Bool {
-  count >= 0
-    and after.size == before.size - count
-    and every at in 0..after.size { after[at] == before[at + count] }
 }

@@ -94,6 +94,9 @@ spec fn Pair.memory_is_agreed(self) -> Bool {
   }
 }
 
+// A flip that was made after this cycle, and that no comparison has covered yet.
+spec data Flip { cycle: Size, side: Side }
+
 spec fn Settings.longest_delay(self) -> Int { @lag + @check_interval }
 
 spec fn are_prompt(disagreements: [Disagreement], settings: Settings) -> Bool {
@@ -141,6 +144,13 @@ spec fn Pair.accounts_for_delays(self, disagreements: [Disagreement]) -> Bool {
 spec fn Pair.inputs_are_recorded(self) -> Bool {
   @fed.size == @checkpoint.inputs_read + @inputs.size
     and every at in 0..@inputs.size { @inputs[at] == @fed[@checkpoint.inputs_read + at] }
+}
+
+// Whether `after` is `before` without its first `count` inputs.
+spec fn has_consumed(before: Deque<u16>, after: Deque<u16>, count: Int) -> Bool {
+  count >= 0
+    and after.size == before.size - count
+    and every at in 0..after.size { after[at] == before[at + count] }
 }
 
 // Whether either core has read more than this many of the inputs that aren't consumed.
