@@ -8,6 +8,7 @@ pub module
 
 must only panic explicitly
 
+part pair/taking_back
 part specs/first_flips, specs/history, specs/in_flight, proofs/lemmas
 
 import ./machine/core { Core }
@@ -270,135 +271,6 @@ pub fn Pair.take_back(edit self, count: Size) -> List<u16> fails Stopped {
   if was_read { @undo_reads(kept) }
   taken = @remove_inputs(kept)
   if was_read and @queue.is_empty() { @set_cores_apart() }
-  taken
-}
-
-// Returns how many of the inputs that aren't consumed a core has read.
-fn Pair.inputs_read_by(self, core: Core) -> Int { core.inputs_read - @checkpoint.inputs_read }
-
-// Goes back to the lead's last proposal from before it read more than `kept` inputs, or else to the
-// checkpoint. Every write is a proposal, so each one that came before that read stays in the queue.
-fn Pair.undo_reads(edit self, kept: Size) {
-  spec was_ready = (old self).is_valid() and old @status != :safe_stop
-
-  claim if was_ready { @is_valid() }
-  claim if was_ready and (old self).is_on_course() { @is_on_course() }
-  claim every flip in @unchecked_flips { (old @unchecked_flips).has(flip) }
-  claim if was_ready and (old self).has_an_unflipped_core() { @has_an_unflipped_core() }
-  claim not @has_read_past(kept)
-  claim if @queue.is_empty() { @is_at_checkpoint() }
-  claim if (old self).is_faultless() {
-    keeps_proposals((old @queue).items(), @queue.items(), @inputs_consumed() + kept)
-  }
-
-  claim if (old self).is_faultless() and @queue.is_empty() {
-    every proposal in (old @queue).items() {
-      proposal.state.inputs_read > @inputs_consumed() + kept
-    }
-  }
-
-  var staying = @queue.size
-  while staying > 0 and @inputs_read_by(@queue[staying - 1].state) > kept { staying -= 1 }
-  if staying == 0 or @inputs_read_by(@trail) > kept { @rewind() } else { @send_lead_back(staying) }
-}
-
-// Drops all but the first `count` proposals, and puts the lead where the last of those left it.
-fn Pair.send_lead_back(edit self, count: Size) {
-  proved require 1 <= count <= @queue.size
-  spec was_ready = (old self).is_valid() and old @status != :safe_stop
-
-  claim if was_ready { @is_valid() }
-  claim if was_ready and (old self).is_on_course() { @is_on_course() }
-
-  last = @queue[count - 1]
-  undone = Size.of(@cycle - last.cycle) else panic("a proposal is from a later cycle")
-  proof if was_ready {
-    earlier_steps_stay(@in_flight, count, undone)
-    going_back_keeps_first_flips(
-      @queue.items(),
-      @first_lead_flip,
-      @unchecked_flips,
-      @cycle,
-      count,
-      undone,
-    )
-  }
-
-  @lead = last.state
-  @until_check = @settings.check_interval
-  @first_lead_flip = none
-  @in_flight = proof_only(steps_through(@in_flight, count, undone))
-  @unchecked_flips = proof_only(left_by_going_back(@unchecked_flips, last.cycle))
-  replace_from(edit @queue, count - 1, Proposal { ..last, undone })
-
-  proof if was_ready {
-    lead_sees_its_steps(@in_flight, agreed_writes(@comparisons))
-    prove @lead_is_sound(@cycle)
-    prove every at in 0..count - 1 {
-      @queue[at].undone == (old @queue)[at].undone
-        and @check_cycle(at + 1, @cycle) == (old self).check_cycle(at + 1, @cycle)
-    }
-
-    prove @checks_in_time(@cycle)
-  }
-}
-
-// Puts one proposal in place of all those from this position on.
-fn replace_from(edit queue: Deque<Proposal>, position: Size, last: Proposal) {
-  require position <= queue.size
-  claim queue.items() == (old queue).items()[..position] + [last]
-
-  while queue.size > position { queue.pop_back() }
-  queue.push_back(last)
-}
-
-// Removes all but the first `kept` inputs, which are all that either core has read.
-fn Pair.remove_inputs(edit self, kept: Size) -> List<u16> {
-  proved require kept <= @inputs.size and not @has_read_past(kept)
-  spec was_ready = (old self).is_valid() and old @status is :running | :waiting
-
-  claim identical(self, Pair { ..old self, inputs: @inputs, fed: @fed })
-  claim @inputs.size == kept and result.size == old @inputs.size - kept
-  claim if was_ready { @is_valid() and @fed + result == old @fed }
-  claim if was_ready and (old self).is_on_course() { @is_on_course() }
-
-  // What the checkpoint and the cores have done didn't depend on the inputs that they never read.
-  spec remaining = @fed.first_items(@inputs_consumed() + kept)
-  proof if was_ready {
-    meaning.taking_back_is_harmless(@agreed_machine(), @program, @fed, remaining.size)
-    meaning.taking_back_is_harmless(@trail_machine(), @program, @fed, remaining.size)
-    meaning.taking_back_is_harmless(@lead_before(0), @program, @fed, remaining.size)
-    steps_stay_sound(@in_flight, @program, @fed, remaining.size)
-  }
-
-  @fed = proof_only(remaining)
-  split_off(edit @inputs, kept)
-}
-
-// Has the lead take its first step from the checkpoint at once. If the cores were left at the same
-// instruction, a flip that hit both would leave them alike.
-fn Pair.set_cores_apart(edit self) {
-  proved require @is_at_checkpoint()
-  spec was_ready = (old self).is_valid() and old @status != :safe_stop
-
-  claim if was_ready { @is_valid() }
-  claim if was_ready and (old self).is_on_course() { @is_on_course() }
-  claim @unchecked_flips.is_empty() and @is_apart()
-  claim not @has_read_past(@inputs.size)
-
-  @step_lead()
-  @head_start -= 1
-}
-
-// Removes all but the first `kept` inputs, and returns them in order.
-fn split_off(edit inputs: Deque<u16>, kept: Size) -> List<u16> {
-  require kept <= inputs.size
-  claim inputs.size == kept and result.size == old inputs.size - kept
-  claim every at in 0..kept { inputs[at] == (old inputs)[at] }
-  claim every at in 0..result.size { result[at] == (old inputs)[kept + at] }
-
-  taken = List.filled_by(inputs.size - kept, at => inputs[kept + at])
-  while inputs.size > kept { inputs.pop_back() }
   taken
 }
 
