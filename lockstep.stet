@@ -263,13 +263,11 @@ pub fn Pair.take_back(edit self, count: Size) -> List<u16> fails Stopped {
   if count == 0 or @inputs.is_empty() { return [] }
 
   kept = max(@inputs.size - count, 0)
-
-  // A core that went on with such an input would act on it, or disagree with the other for no
-  // fault. The trailing core can be the one that has read more, after a flip.
-  was_read = max(@inputs_read_by(@lead), @inputs_read_by(@trail)) > kept
-  if was_read { @undo_reads(kept) }
+  retreat = @undo_reads(kept)
   taken = @remove_inputs(kept)
-  if was_read and @queue.is_empty() { @set_cores_apart() }
+
+  // This step has to wait until the inputs are gone, or the lead could read one of them again.
+  if retreat == :to_checkpoint { @set_cores_apart() }
   taken
 }
 

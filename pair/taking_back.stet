@@ -2,12 +2,16 @@
 
 part of lockstep
 
-// Returns how many of the inputs that aren't consumed a core has read.
-fn Pair.inputs_read_by(self, core: Core) -> Int { core.inputs_read - @checkpoint.inputs_read }
+// How far the cores go back, so that neither has read an input that's taken back.
+type Retreat =
+  | not_needed
+  | to_proposal    // Just the lead goes back.
+  | to_checkpoint  // Both cores do.
 
-// Goes back to the lead's last proposal from before it read more than `kept` inputs, or else to the
-// checkpoint. Every write is a proposal, so each one that came before that read stays in the queue.
-fn Pair.undo_reads(edit self, kept: Size) {
+// If a core has read more than `kept` inputs, goes back to the lead's last proposal from before
+// that, or else to the checkpoint. Every write is a proposal, so each one that came before that
+// read stays in the queue.
+fn Pair.undo_reads(edit self, kept: Size) -> Retreat {
   spec was_ready = (old self).is_valid() and old @status != :safe_stop
 
   claim if was_ready { @is_valid() }
@@ -15,21 +19,34 @@ fn Pair.undo_reads(edit self, kept: Size) {
   claim every flip in @unchecked_flips { (old @unchecked_flips).has(flip) }
   claim if was_ready and (old self).has_an_unflipped_core() { @has_an_unflipped_core() }
   claim not @has_read_past(kept)
-  claim if @queue.is_empty() { @is_at_checkpoint() }
+  claim if result == :to_checkpoint { @is_at_checkpoint() }
   claim if (old self).is_faultless() {
     keeps_proposals((old @queue).items(), @queue.items(), @inputs_consumed() + kept)
   }
 
-  claim if (old self).is_faultless() and @queue.is_empty() {
+  claim if (old self).is_faultless() and result == :to_checkpoint {
     every proposal in (old @queue).items() {
       proposal.state.inputs_read > @inputs_consumed() + kept
     }
   }
 
+  // A core that went on with such an input would act on it, or disagree with the other for no
+  // fault. The trailing core can be the one that has read more, after a flip.
+  if max(@inputs_read_by(@lead), @inputs_read_by(@trail)) <= kept { return :not_needed }
+
   var staying = @queue.size
   while staying > 0 and @inputs_read_by(@queue[staying - 1].state) > kept { staying -= 1 }
-  if staying == 0 or @inputs_read_by(@trail) > kept { @rewind() } else { @send_lead_back(staying) }
+  if staying == 0 or @inputs_read_by(@trail) > kept {
+    @rewind()
+    return :to_checkpoint
+  }
+
+  @send_lead_back(staying)
+  :to_proposal
 }
+
+// Returns how many of the inputs that aren't consumed a core has read.
+fn Pair.inputs_read_by(self, core: Core) -> Int { core.inputs_read - @checkpoint.inputs_read }
 
 // Drops all but the first `count` proposals, and puts the lead where the last of those left it.
 fn Pair.send_lead_back(edit self, count: Size) {
@@ -58,7 +75,8 @@ fn Pair.send_lead_back(edit self, count: Size) {
   @first_lead_flip = none
   @in_flight = proof_only(steps_through(@in_flight, count, undone))
   @unchecked_flips = proof_only(left_by_going_back(@unchecked_flips, last.cycle))
-  replace_from(edit @queue, count - 1, Proposal { ..last, undone })
+  truncate(edit @queue, count - 1)
+  @queue.push_back(Proposal { ..last, undone })
 
   proof if was_ready {
     lead_sees_its_steps(@in_flight, agreed_writes(@comparisons))
@@ -70,15 +88,6 @@ fn Pair.send_lead_back(edit self, count: Size) {
 
     prove @checks_in_time(@cycle)
   }
-}
-
-// Puts one proposal in place of all those from this position on.
-fn replace_from(edit queue: Deque<Proposal>, position: Size, last: Proposal) {
-  require position <= queue.size
-  claim queue.items() == (old queue).items()[..position] + [last]
-
-  while queue.size > position { queue.pop_back() }
-  queue.push_back(last)
 }
 
 // Removes all but the first `kept` inputs, which are all that either core has read.
@@ -100,8 +109,10 @@ fn Pair.remove_inputs(edit self, kept: Size) -> List<u16> {
     steps_stay_sound(@in_flight, @program, @fed, remaining.size)
   }
 
+  taken = List.filled_by(@inputs.size - kept, at => @inputs[kept + at])
+  truncate(edit @inputs, kept)
   @fed = proof_only(remaining)
-  split_off(edit @inputs, kept)
+  taken
 }
 
 // Has the lead take its first step from the checkpoint at once. If the cores were left at the same
@@ -119,14 +130,10 @@ fn Pair.set_cores_apart(edit self) {
   @head_start -= 1
 }
 
-// Removes all but the first `kept` inputs, and returns them in order.
-fn split_off(edit inputs: Deque<u16>, kept: Size) -> List<u16> {
-  require kept <= inputs.size
-  claim inputs.size == kept and result.size == old inputs.size - kept
-  claim every at in 0..kept { inputs[at] == (old inputs)[at] }
-  claim every at in 0..result.size { result[at] == (old inputs)[kept + at] }
+// Keeps just the first `size` items.
+fn truncate<T: Copy + Owned>(edit deque: Deque<T>, size: Size) {
+  require size <= deque.size
+  claim identical(deque.items(), (old deque).items()[..size])
 
-  taken = List.filled_by(inputs.size - kept, at => inputs[kept + at])
-  while inputs.size > kept { inputs.pop_back() }
-  taken
+  while deque.size > size { deque.pop_back() }
 }
