@@ -58,22 +58,22 @@ fn Pair.run_cycles(edit self, cycles: Size) -> Report {
 
 // Runs one cycle.
 inline fn Pair.tick(edit self, edit report: Report) {
-  spec was_ready = (old self).is_valid() and old @status == :running
+  proved require @status == :running
 
-  claim if was_ready { @is_valid() }
-  claim if was_ready and (old self).is_protected() { @is_protected() }
+  claim if (old self).is_valid() { @is_valid() }
+  claim if (old self).is_protected() { @is_protected() }
   claim @instructions_done() - (old self).instructions_done()
     >= report.outputs.size - old report.outputs.size
-  claim if was_ready { @is_apart() }
-  claim if was_ready and are_prompt(old report.disagreements, @settings) {
+  claim if (old self).is_valid() { @is_apart() }
+  claim if (old self).is_valid() and are_prompt(old report.disagreements, @settings) {
     are_prompt(report.disagreements, @settings)
   }
 
-  claim if was_ready {
+  claim if (old self).is_valid() {
     are_timed_from(report.disagreements[old report.disagreements.size..], old @unchecked_flips)
   }
 
-  claim before false_alarm() { not was_ready }
+  claim before false_alarm() { not (old self).is_valid() }
   claim every flip in @unchecked_flips { (old @unchecked_flips).has(flip) }
 
   @cycle += 1
@@ -90,13 +90,13 @@ inline fn Pair.tick(edit self, edit report: Report) {
       )
     }
 
-    prove if was_ready {
+    prove if (old self).is_valid() {
       @is_mid_cycle() and @oldest_cycle(@cycle) == @cycle - @settings.lag
     }
 
     effect = @step_trail()
-    prove if was_ready { @is_mid_cycle() }
-    prove if was_ready { @trail_has_followed(effect) }
+    prove if (old self).is_valid() { @is_mid_cycle() }
+    prove if (old self).is_valid() { @trail_has_followed(effect) }
     @compare(effect, edit report)
   }
 }

@@ -12,12 +12,12 @@ type Retreat =
 // that, or else to the checkpoint. Every write is a proposal, so each one that came before that
 // read stays in the queue.
 fn Pair.undo_reads(edit self, kept: Size) -> Retreat {
-  spec was_ready = (old self).is_valid() and old @status != :safe_stop
+  proved require not @has_stopped()
 
-  claim if was_ready { @is_valid() }
-  claim if was_ready and (old self).is_on_course() { @is_on_course() }
+  claim if (old self).is_valid() { @is_valid() }
+  claim if (old self).is_valid() and (old self).is_on_course() { @is_on_course() }
   claim every flip in @unchecked_flips { (old @unchecked_flips).has(flip) }
-  claim if was_ready and (old self).has_an_unflipped_core() { @has_an_unflipped_core() }
+  claim if (old self).is_valid() and (old self).has_an_unflipped_core() { @has_an_unflipped_core() }
   claim not @has_read_past(kept)
   claim if result == :to_checkpoint { @is_at_checkpoint() }
   claim if (old self).is_faultless() {
@@ -50,15 +50,14 @@ fn Pair.inputs_read_by(self, core: Core) -> Int { core.inputs_read - @checkpoint
 
 // Drops all but the first `count` proposals, and puts the lead where the last of those left it.
 fn Pair.send_lead_back(edit self, count: Size) {
-  proved require 1 <= count <= @queue.size
-  spec was_ready = (old self).is_valid() and old @status != :safe_stop
+  proved require 1 <= count <= @queue.size and not @has_stopped()
 
-  claim if was_ready { @is_valid() }
-  claim if was_ready and (old self).is_on_course() { @is_on_course() }
+  claim if (old self).is_valid() { @is_valid() }
+  claim if (old self).is_valid() and (old self).is_on_course() { @is_on_course() }
 
   last = @queue[count - 1]
   undone = Size.of(@cycle - last.cycle) else panic("a proposal is from a later cycle")
-  proof if was_ready {
+  proof if (old self).is_valid() {
     earlier_steps_stay(@in_flight, count, undone)
     going_back_keeps_first_flips(
       @queue.items(),
@@ -78,7 +77,7 @@ fn Pair.send_lead_back(edit self, count: Size) {
   truncate(edit @queue, count - 1)
   @queue.push_back(Proposal { ..last, undone })
 
-  proof if was_ready {
+  proof if (old self).is_valid() {
     lead_sees_its_steps(@in_flight, agreed_writes(@comparisons))
     prove @lead_is_sound(@cycle)
     prove every at in 0..count - 1 {
@@ -92,17 +91,16 @@ fn Pair.send_lead_back(edit self, count: Size) {
 
 // Removes all but the first `kept` inputs, which are all that either core has read.
 fn Pair.remove_inputs(edit self, kept: Size) -> List<u16> {
-  proved require kept <= @inputs.size and not @has_read_past(kept)
-  spec was_ready = (old self).is_valid() and old @status is :running | :waiting
+  proved require kept <= @inputs.size and not @has_read_past(kept) and not @has_stopped()
 
   claim identical(self, Pair { ..old self, inputs: @inputs, fed: @fed })
   claim @inputs.size == kept and result.size == old @inputs.size - kept
-  claim if was_ready { @is_valid() and @fed + result == old @fed }
-  claim if was_ready and (old self).is_on_course() { @is_on_course() }
+  claim if (old self).is_valid() { @is_valid() and @fed + result == old @fed }
+  claim if (old self).is_valid() and (old self).is_on_course() { @is_on_course() }
 
   // What the checkpoint and the cores have done didn't depend on the inputs that they never read.
   spec remaining = @fed.first_items(@inputs_consumed() + kept)
-  proof if was_ready {
+  proof if (old self).is_valid() {
     meaning.taking_back_is_harmless(@agreed_machine(), @program, @fed, remaining.size)
     meaning.taking_back_is_harmless(@trail_machine(), @program, @fed, remaining.size)
     meaning.taking_back_is_harmless(@lead_before(0), @program, @fed, remaining.size)
@@ -118,11 +116,10 @@ fn Pair.remove_inputs(edit self, kept: Size) -> List<u16> {
 // Has the lead take its first step from the checkpoint at once. If the cores were left at the same
 // instruction, a flip that hit both would leave them alike.
 fn Pair.set_cores_apart(edit self) {
-  proved require @is_at_checkpoint()
-  spec was_ready = (old self).is_valid() and old @status != :safe_stop
+  proved require @is_at_checkpoint() and not @has_stopped()
 
-  claim if was_ready { @is_valid() }
-  claim if was_ready and (old self).is_on_course() { @is_on_course() }
+  claim if (old self).is_valid() { @is_valid() }
+  claim if (old self).is_valid() and (old self).is_on_course() { @is_on_course() }
   claim @unchecked_flips.is_empty() and @is_apart()
   claim not @has_read_past(@inputs.size)
 
