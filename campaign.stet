@@ -102,9 +102,7 @@ pub type Campaign {
   reference: Run,
   expected: Behavior,
 }
-  claim @start.cycle == 0
-    and @start.has_run(:lead, @inputs, [])
-    and @start.has_run(:trail, @inputs, [])
+  claim @start.cycle == 0 and @start.is_faultless() and @start.is_correct_for(@inputs, [])
   claim @expected.status is :waiting | :halted | :trapped
   claim @expected.is_undisturbed(@start.source(), @inputs, @reference.pair.instructions_done())
   claim has_undisturbed_memory(@reference.pair, @start.source(), @inputs)
@@ -188,8 +186,8 @@ fn Campaign.run_trial(self, faults: [Fault]) -> TrialResult {
 fn Campaign.output_limit(self) -> Size { @expected.outputs.size + 1 }
 
 fn Campaign.outcome(self, run: Run) -> Outcome {
-  spec side = if run.has_run(:lead, @inputs) { Side.lead } else { :trail }
-  spec is_protected = run.has_run(side, @inputs)
+  spec side = if run.is_correct_despite(:lead, @inputs) { Side.lead } else { :trail }
+  spec is_protected = run.is_correct_despite(side, @inputs)
     and run.pair.source() == @start.source()
     and run.output_limit == @output_limit()
 
@@ -247,10 +245,11 @@ type Run {
   first_disagreement: Disagreement? = none,
 }
 
-// Whether it has been fed these inputs, has had faults in no other core, and has kept its outputs.
-spec fn Run.has_run(self, faulty: Side, inputs: [u16]) -> Bool {
+// Whether it's correct for these inputs, has faults in no other core, and has kept its outputs.
+spec fn Run.is_correct_despite(self, faulty: Side, inputs: [u16]) -> Bool {
   released = @pair.released()
-  @pair.has_run(faulty, inputs, released)
+  @pair.is_correct_for(inputs, released)
+    and @pair.faults_are_in(faulty)
     and @outputs == released[..min(released.size, @output_limit)]
 }
 
@@ -264,13 +263,17 @@ fn run_pair(start: Pair, schedule: [Fault], deadline: Size, output_limit: Size) 
   proved require start.cycle == 0 and is_schedule(schedule, deadline)
   claim result.pair.source() == start.source() and result.output_limit == output_limit
   claim every side: Side, inputs: List<u16> {
-    if start.has_run(side, inputs, []) and are_in(schedule, side) { result.has_run(side, inputs) }
+    if start.is_correct_for(inputs, []) and start.faults_are_in(side) and are_in(schedule, side) {
+      result.is_correct_despite(side, inputs)
+    }
   }
 
   var run = Run { pair: start, output_limit }
   for fault in schedule {
     invariant every side: Side, inputs: List<u16> {
-      if start.has_run(side, inputs, []) and are_in(schedule, side) { run.has_run(side, inputs) }
+      if start.is_correct_for(inputs, []) and start.faults_are_in(side) and are_in(schedule, side) {
+        run.is_correct_despite(side, inputs)
+      }
     }
 
     run.advance_to(fault.cycle)
@@ -285,21 +288,24 @@ fn run_pair(start: Pair, schedule: [Fault], deadline: Size, output_limit: Size) 
 
 fn Run.advance_to(edit self, cycle: Size) {
   proved require @pair.cycle <= cycle
+  spec cannot_disagree =
+    (old @pair).is_valid() and (old @pair).is_faultless() and old @pair.status == :running
+
   claim @pair.cycle <= cycle and @pair.source() == (old @pair).source()
   claim every side: Side, inputs: List<u16> {
-    if (old self).has_run(side, inputs) { @has_run(side, inputs) }
+    if (old self).is_correct_despite(side, inputs) { @is_correct_despite(side, inputs) }
   }
 
-  claim if (old @pair).is_faultless() { @pair.status != :safe_stop }
+  claim if cannot_disagree { @pair.status != :safe_stop }
 
   while @pair.status == :running and @pair.cycle < cycle {
     decreases (Int(@pair.status == :running), cycle - @pair.cycle)
     invariant every side: Side, inputs: List<u16> {
-      if (old self).has_run(side, inputs) { @has_run(side, inputs) }
+      if (old self).is_correct_despite(side, inputs) { @is_correct_despite(side, inputs) }
     }
 
-    invariant if (old @pair).is_faultless() {
-      @pair.status != :safe_stop and (@pair.status != :running or @pair.is_faultless())
+    invariant if cannot_disagree {
+      @pair.status != :safe_stop and @pair.is_valid() and @pair.is_faultless()
     }
 
     report = @pair.run(min(cycle - @pair.cycle, batch_cycles))
@@ -315,7 +321,7 @@ fn Run.advance_to(edit self, cycle: Size) {
 fn Run.make(edit self, fault: Fault, side: Side) {
   claim @pair.cycle == old @pair.cycle and @pair.source() == (old @pair).source()
   claim every inputs: List<u16> {
-    if (old self).has_run(side, inputs) { @has_run(side, inputs) }
+    if (old self).is_correct_despite(side, inputs) { @is_correct_despite(side, inputs) }
   }
 
   {

@@ -12,7 +12,7 @@ pub module
 must only panic explicitly
 
 part pair/cycle, pair/faults, pair/taking_back
-part specs/first_flips, specs/history, specs/in_flight, proofs/lemmas
+part specs/faults, specs/first_flips, specs/history, specs/in_flight, proofs/lemmas
 
 import ./machine/core { Core }
 import ./machine/instructions
@@ -229,7 +229,7 @@ pub fn Pair.take_back(edit self, count: Size) -> List<u16> fails Stopped {
   claim if succeeds and not result.is_empty() { not @has_read_past(@inputs.size) }
 
   // With no faults, each write from before the read is still queued, for the cycle when it was due.
-  claim if succeeds and (old self).is_faultless() {
+  claim if succeeds and (old self).is_valid() and (old self).is_faultless() {
     keeps_proposals((old @queue).items(), @queue.items(), @inputs_consumed() + @inputs.size)
   }
 
@@ -385,7 +385,10 @@ pub fn Pair.run(edit self, cycles: Size) -> Report {
   // The cores never disagree unless a recent flip can explain it.
   claim if (old self).is_valid() { are_prompt(result.disagreements, @settings) }
   claim if (old self).is_valid() { (old self).accounts_for_delays(result.disagreements) }
-  claim if (old self).is_faultless() { @status != :safe_stop }
+  claim if (old self).is_valid() and (old self).is_faultless() and old @status == :running {
+    @status != :safe_stop
+  }
+
   claim before false_alarm() { not (old self).is_valid() }
 
   // The checkpoint never goes back, and each output takes it past another instruction.

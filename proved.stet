@@ -30,13 +30,14 @@ pub fn flip_one_core(
   claim if succeeds { result.matches_one_core(program) }
 
   claim if succeeds {
-    result.pair.has_run(side, result.inputs, result.outputs) and result.pair.is_apart()
+    result.is_correct() and result.pair.faults_are_in(side) and result.pair.is_apart()
   }
 
   var trial = Trial { pair: Pair(lockstep.encode(program), settings) }
   for action in actions {
     invariant trial.pair.source() == program
-      and trial.pair.has_run(side, trial.inputs, trial.outputs)
+      and trial.is_correct()
+      and trial.pair.faults_are_in(side)
       and trial.pair.is_apart()
 
     trial.take_action(action, side)
@@ -48,8 +49,7 @@ pub fn flip_one_core(
 // Flips the same bit in both cores, of a pair that any such calls have left with no fault, and then
 // makes any calls that aren't faults.
 pub fn Trial.flip_both_cores(edit self, register: Register, bit: Bit, actions: [Action]) {
-  proved require @pair.has_run(:lead, @inputs, @outputs)
-    and @pair.has_run(:trail, @inputs, @outputs)
+  proved require @is_correct() and @pair.is_faultless()
   proved require @pair.is_apart() and not @pair.has_just_started()
   proved require @pair.settings.check_interval == 1
   proved require every action in actions { action is :run(_) | :feed(_) | :take_back(_) | :reset }
@@ -58,23 +58,21 @@ pub fn Trial.flip_both_cores(edit self, register: Register, bit: Bit, actions: [
   @pair.flip(:lead, register, bit) catch _ {}
   @pair.flip(:trail, register, bit) catch _ {}
   for action in actions {
-    invariant @pair.source() == (old @pair).source()
-      and @pair.is_protected()
-      and @pair.has_kept(@inputs, @outputs)
+    invariant @pair.source() == (old @pair).source() and @pair.is_protected() and @is_correct()
 
     @take_action(action, :lead)
   }
 }
 
 fn Trial.take_action(edit self, action: Action, side: Side) {
-  claim if (old @pair).has_run(side, old @inputs, old @outputs) {
-    @pair.has_run(side, @inputs, @outputs)
+  claim if (old self).is_correct() and (old @pair).faults_are_in(side) {
+    @is_correct() and @pair.faults_are_in(side)
   }
 
   claim if (old @pair).is_protected()
-      and (old @pair).has_kept(old @inputs, old @outputs)
+      and (old self).is_correct()
       and action is not :flip(_, _) | :stick(_, _, _) {
-    @pair.is_protected() and @pair.has_kept(@inputs, @outputs)
+    @pair.is_protected() and @is_correct()
   }
 
   claim if (old @pair).is_valid() and (old @pair).is_apart() { @pair.is_apart() }
@@ -100,6 +98,8 @@ fn Trial.take_action(edit self, action: Action, side: Side) {
     }
   }
 }
+
+spec fn Trial.is_correct(self) -> Bool { @pair.is_correct_for(@inputs, @outputs) }
 
 // Whether the pair has done just what one undisturbed core does in as many instructions.
 spec fn Trial.matches_one_core(self, program: [Instruction]) -> Bool {

@@ -20,11 +20,11 @@ fn Pair.undo_reads(edit self, kept: Size) -> Retreat {
   claim if (old self).is_valid() and (old self).has_an_unflipped_core() { @has_an_unflipped_core() }
   claim not @has_read_past(kept)
   claim if result == :to_checkpoint { @is_at_checkpoint() }
-  claim if (old self).is_faultless() {
+  claim if (old self).is_valid() and (old self).is_faultless() {
     keeps_proposals((old @queue).items(), @queue.items(), @inputs_consumed() + kept)
   }
 
-  claim if (old self).is_faultless() and result == :to_checkpoint {
+  claim if (old self).is_valid() and (old self).is_faultless() and result == :to_checkpoint {
     every proposal in (old @queue).items() {
       proposal.state.inputs_read > @inputs_consumed() + kept
     }

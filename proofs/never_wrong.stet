@@ -32,7 +32,9 @@ spec fn has_undisturbed_memory(pair: Pair, program: [Instruction], inputs: [u16]
 
 // The same of a run whose faults were all in one core.
 proof fn shows_no_fault(run: Run, side: Side, inputs: [u16], behavior: Behavior) {
-  require run.has_run(side, inputs), run.outputs.size < run.output_limit, behavior.is_of(run)
+  require run.is_correct_despite(side, inputs),
+    run.outputs.size < run.output_limit,
+    behavior.is_of(run)
   claim behavior.is_undisturbed(run.pair.source(), inputs, run.pair.instructions_done())
   claim has_undisturbed_memory(run.pair, run.pair.source(), inputs)
 
@@ -48,7 +50,7 @@ proof fn keeps_every_output(
   expected: Behavior,
   expected_count: Int,
 ) {
-  require run.has_run(side, inputs)
+  require run.is_correct_despite(side, inputs)
   require expected.is_undisturbed(run.pair.source(), inputs, expected_count)
   require expected.status is :waiting | :halted | :trapped
   claim run.outputs.size <= expected.outputs.size

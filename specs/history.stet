@@ -94,9 +94,6 @@ spec fn Pair.memory_is_agreed(self) -> Bool {
   }
 }
 
-// A flip that was made after this cycle, and that no comparison has covered yet.
-spec data Flip { cycle: Size, side: Side }
-
 spec fn Settings.longest_delay(self) -> Int { @lag + @check_interval }
 
 spec fn are_prompt(disagreements: [Disagreement], settings: Settings) -> Bool {
@@ -107,23 +104,6 @@ spec fn are_prompt(disagreements: [Disagreement], settings: Settings) -> Bool {
 spec fn are_timed_from(disagreements: [Disagreement], flips: [Flip]) -> Bool {
   every found in disagreements {
     any flip in flips { found.delay == found.cycle - flip.cycle }
-  }
-}
-
-spec fn Pair.stuck_in(self, side: Side) -> StuckBits {
-  if side == :lead { @stuck_in_lead } else { @stuck_in_trail }
-}
-
-// The value that a bit is stuck at, if it is.
-spec fn Pair.stuck_value(self, side: Side, register: Register, bit: Bit) -> BitValue? {
-  @stuck_in(side).value(register, bit)
-}
-
-spec fn Pair.stuck_bits_hold(self) -> Bool {
-  every side: Side, register: Register, bit: Bit {
-    if @stuck_value(side, register, bit) is some(value) {
-      bit_of(@register(side, register), bit) == value
-    }
   }
 }
 
@@ -214,24 +194,6 @@ spec fn Pair.is_on_course(self) -> Bool {
       or (@trail_is_on_course() and @lead_is_on_course(@oldest_cycle(@cycle))))
 }
 
-// Whether each flip that no comparison has covered yet is in this core.
-spec fn Pair.flips_are_in(self, side: Side) -> Bool {
-  every flip in @unchecked_flips { flip.side == side }
-}
-
-// Whether one core will come to the next comparison with no flip. The lead already has, if its
-// oldest proposal is from before its flips.
-spec fn Pair.has_an_unflipped_core(self) -> Bool {
-  @flips_are_in(:lead)
-    or @flips_are_in(:trail)
-    or (@queue.size > 0 and not @lead_was_flipped(@queue[0].cycle))
-}
-
-// Whether those flips are in this core, and so is each stuck bit.
-spec fn Pair.faults_are_in(self, side: Side) -> Bool {
-  @flips_are_in(side) and @stuck_in(if side == :lead { :trail } else { :lead }).is_empty()
-}
-
 // Whether it's on course, and one core is left to show up the other's faults.
 internal spec fn Pair.is_protected(self) -> Bool {
   @is_valid()
@@ -251,19 +213,10 @@ internal spec fn Pair.is_apart(self) -> Bool {
   @settings.check_interval > 1 or not @queue.is_empty() or @has_just_started()
 }
 
-// Whether it's running, with no stuck bit and no flip that's still to be compared.
-internal spec fn Pair.is_faultless(self) -> Bool {
-  @is_valid() and @status == :running and @faults_are_in(:lead) and @faults_are_in(:trail)
-}
-
-// What proved.stet and a campaign keep track of, from one call to the next.
-internal spec fn Pair.has_run(self, faulty: Side, inputs: [u16], outputs: [Output]) -> Bool {
-  @is_valid() and @is_on_course() and @faults_are_in(faulty) and @has_kept(inputs, outputs)
-}
-
-// Whether it has had just these inputs, and released just these outputs.
-internal spec fn Pair.has_kept(self, inputs: [u16], outputs: [Output]) -> Bool {
-  @fed == inputs and agreed_outputs(@comparisons) == outputs
+// Whether it has had just these inputs and released just these outputs, and has done what one
+// undisturbed core would. proved.stet and a campaign keep this true from one call to the next.
+internal spec fn Pair.is_correct_for(self, inputs: [u16], outputs: [Output]) -> Bool {
+  @is_valid() and @is_on_course() and @fed == inputs and @released() == outputs
 }
 
 internal spec fn Pair.released(self) -> [Output] { agreed_outputs(@comparisons) }

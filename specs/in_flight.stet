@@ -193,24 +193,9 @@ spec fn newest_store(queue: [Proposal], address: u16) -> u16? {
   newest_store(queue[..queue.size - 1], address)
 }
 
-// Whether the trailing core has a flip that no comparison has covered.
-spec fn Pair.trail_is_flipped(self) -> Bool {
-  any flip in @unchecked_flips { flip.side == :trail }
-}
-
-// Whether the lead has one from before the step that it took in this cycle.
-spec fn Pair.lead_was_flipped(self, cycle: Int) -> Bool {
-  any flip in @unchecked_flips { flip.side == :lead and flip.cycle < cycle }
-}
-
-// Whether a flip could set the trailing core apart from the lead's step in this cycle.
-spec fn Pair.is_flipped(self, cycle: Int) -> Bool {
-  @trail_is_flipped() or @lead_was_flipped(cycle)
-}
-
 // The trailing core is about to start where the lead did in this cycle, unless there was a flip.
 spec fn Pair.trail_follows(self, cycle: Int) -> Bool {
-  @trail.state() == @lead_before(0).state or @is_flipped(cycle)
+  @trail.state() == @lead_before(0).state or @has_flip(:trail) or @has_flip_before(:lead, cycle)
 }
 
 // The lead goes on from where each step left it, unless there was a flip just then.
@@ -225,23 +210,24 @@ spec fn Pair.lead_carries_on(self) -> Bool {
 // The trailing core has just done what the lead did `lag` cycles ago, unless there was a flip.
 spec fn Pair.trail_has_followed(self, effect: Effect) -> Bool {
   @in_flight.first()?.step() == Step { state: @trail.state(), effect }
-    or @is_flipped(@cycle - @settings.lag)
+    or @has_flip(:trail)
+    or @has_flip_before(:lead, @cycle - @settings.lag)
 }
 
 spec fn Pair.trail_is_on_course(self) -> Bool {
-  @trail_is_flipped() or @trail_machine().is_undisturbed(@program, @fed)
+  @has_flip(:trail) or @trail_machine().is_undisturbed(@program, @fed)
 }
 
 // The same of the lead as it began its oldest step in flight, which it took in this cycle.
 spec fn Pair.lead_is_on_course(self, cycle: Int) -> Bool {
-  @lead_was_flipped(cycle) or @lead_before(0).is_undisturbed(@program, @fed)
+  @has_flip_before(:lead, cycle) or @lead_before(0).is_undisturbed(@program, @fed)
 }
 
 // `is_on_course`, at the point where the trailing core has just had this effect.
 spec fn Pair.has_stepped_on_course(self, effect: Effect) -> Bool {
   trail = @trail_machine().after(Step { state: @trail.state(), effect })
   @agreed_machine().is_undisturbed(@program, @fed)
-    and (@trail_is_flipped() or trail.is_undisturbed(@program, @fed))
+    and (@has_flip(:trail) or trail.is_undisturbed(@program, @fed))
     and @lead_is_on_course(@cycle - @settings.lag)
 }
 
