@@ -145,9 +145,9 @@ pub type Pair {
   claim every pub method except [flip, stick] {
     if (old self).is_protected() { @is_protected() }
   }
-  // Nothing but a retry leaves the cores at the same instruction with nothing to compare.
+  // At an interval of 1, only starting or a retry leaves the cores level, with nothing to compare.
   claim every pub method {
-    if (old self).is_valid() and (old self).is_apart() { @is_apart() }
+    if (old self).is_valid() and (old self).is_apart_when_promised() { @is_apart_when_promised() }
   }
 
 // Returns the byte program for these instructions.

@@ -17,40 +17,40 @@ pub type Action =
 
 // A pair, the inputs that it has accepted and not given back, and all that it has reported, since
 // its last reset.
-pub data Trial { pair: Pair, inputs: List<u16> = [], outputs: List<Output> = [] }
+pub data Session { pair: Pair, inputs: List<u16> = [], outputs: List<Output> = [] }
 
 // Makes any calls on a new pair, with every flip and stuck bit in the same core.
-pub fn flip_one_core(
+pub fn run_with_one_faulty_core(
   program: [Instruction],
   settings: Settings,
   side: Side,
   actions: [Action],
-) -> Trial fails InvalidProgram {
+) -> Session fails InvalidProgram {
   claim if program.size <= 65_536 { succeeds }
   claim if succeeds { result.matches_one_core(program) }
 
   claim if succeeds {
-    result.is_correct() and result.pair.faults_are_in(side) and result.pair.is_apart()
+    result.is_correct() and result.pair.faults_are_in(side) and result.pair.is_apart_when_promised()
   }
 
-  var trial = Trial { pair: Pair(lockstep.encode(program), settings) }
+  var session = Session { pair: Pair(lockstep.encode(program), settings) }
   for action in actions {
-    invariant trial.pair.source() == program
-      and trial.is_correct()
-      and trial.pair.faults_are_in(side)
-      and trial.pair.is_apart()
+    invariant session.pair.source() == program
+      and session.is_correct()
+      and session.pair.faults_are_in(side)
+      and session.pair.is_apart_when_promised()
 
-    trial.take_action(action, side)
+    session.take_action(action, side)
   }
 
-  trial
+  session
 }
 
 // Flips the same bit in both cores, of a pair that any such calls have left with no fault, and then
 // makes any calls that aren't faults.
-pub fn Trial.flip_both_cores(edit self, register: Register, bit: Bit, actions: [Action]) {
+pub fn Session.flip_both_cores(edit self, register: Register, bit: Bit, actions: [Action]) {
   proved require @is_correct() and @pair.is_faultless()
-  proved require @pair.is_apart() and not @pair.has_just_started()
+  proved require @pair.is_apart_when_promised() and not @pair.has_just_started()
   proved require @pair.settings.check_interval == 1
   proved require every action in actions { action is :run(_) | :feed(_) | :take_back(_) | :reset }
   claim @matches_one_core((old @pair).source())
@@ -64,7 +64,7 @@ pub fn Trial.flip_both_cores(edit self, register: Register, bit: Bit, actions: [
   }
 }
 
-fn Trial.take_action(edit self, action: Action, side: Side) {
+fn Session.take_action(edit self, action: Action, side: Side) {
   claim if (old self).is_correct() and (old @pair).faults_are_in(side) {
     @is_correct() and @pair.faults_are_in(side)
   }
@@ -75,7 +75,10 @@ fn Trial.take_action(edit self, action: Action, side: Side) {
     @pair.is_protected() and @is_correct()
   }
 
-  claim if (old @pair).is_valid() and (old @pair).is_apart() { @pair.is_apart() }
+  claim if (old @pair).is_valid() and (old @pair).is_apart_when_promised() {
+    @pair.is_apart_when_promised()
+  }
+
   claim @pair.source() == (old @pair).source()
 
   match action {
@@ -99,10 +102,10 @@ fn Trial.take_action(edit self, action: Action, side: Side) {
   }
 }
 
-spec fn Trial.is_correct(self) -> Bool { @pair.is_correct_for(@inputs, @outputs) }
+spec fn Session.is_correct(self) -> Bool { @pair.is_correct_for(@inputs, @outputs) }
 
 // Whether the pair has done just what one undisturbed core does in as many instructions.
-spec fn Trial.matches_one_core(self, program: [Instruction]) -> Bool {
+spec fn Session.matches_one_core(self, program: [Instruction]) -> Bool {
   core = undisturbed(program, @inputs, @pair.instructions_done())
   next = core.next_step(program, @inputs).effect
 

@@ -8,7 +8,10 @@ part of lockstep
 fn Pair.run_cycles(edit self, cycles: Size) -> Report {
   claim if (old self).is_valid() { @is_valid() }
   claim if (old self).is_protected() { @is_protected() }
-  claim if (old self).is_valid() and (old self).is_apart() { @is_apart() }
+  claim if (old self).is_valid() and (old self).is_apart_when_promised() {
+    @is_apart_when_promised()
+  }
+
   claim if old @status != :running { identical(self, old self) and result == Report {} }
   claim @status != :running or @cycle == old @cycle + cycles
   claim old @cycle <= @cycle <= old @cycle + cycles
@@ -47,7 +50,9 @@ fn Pair.run_cycles(edit self, cycles: Size) -> Report {
 
     invariant if (old self).is_protected() { @is_protected() }
     invariant @instructions_done() >= (old self).instructions_done() + report.outputs.size
-    invariant if (old self).is_valid() and (old self).is_apart() { @is_apart() }
+    invariant if (old self).is_valid() and (old self).is_apart_when_promised() {
+      @is_apart_when_promised()
+    }
 
     if @status != :running { break }
     @tick(edit report)
@@ -64,7 +69,7 @@ inline fn Pair.tick(edit self, edit report: Report) {
   claim if (old self).is_protected() { @is_protected() }
   claim @instructions_done() - (old self).instructions_done()
     >= report.outputs.size - old report.outputs.size
-  claim if (old self).is_valid() { @is_apart() }
+  claim if (old self).is_valid() { @is_apart_when_promised() }
   claim if (old self).is_valid() and are_prompt(old report.disagreements, @settings) {
     are_prompt(report.disagreements, @settings)
   }

@@ -120,7 +120,7 @@ fn Pair.set_cores_apart(edit self) {
 
   claim if (old self).is_valid() { @is_valid() }
   claim if (old self).is_valid() and (old self).is_on_course() { @is_on_course() }
-  claim @unchecked_flips.is_empty() and @is_apart()
+  claim @unchecked_flips.is_empty() and @is_apart_when_promised()
   claim not @has_read_past(@inputs.size)
 
   @step_lead()

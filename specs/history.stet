@@ -208,9 +208,10 @@ internal spec fn Pair.has_just_started(self) -> Bool {
   @cycle == 0 or (@comparisons.last() is some(last) and last.disagrees() and last.cycle == @cycle)
 }
 
-// At an interval of 1, the lead is always a proposal ahead, unless the cores have just started.
-internal spec fn Pair.is_apart(self) -> Bool {
-  @settings.check_interval > 1 or not @queue.is_empty() or @has_just_started()
+// At an interval of 1, the lead is a proposal ahead unless the cores have just started. At other
+// intervals nothing is promised.
+internal spec fn Pair.is_apart_when_promised(self) -> Bool {
+  if @settings.check_interval == 1 and not @has_just_started() { not @queue.is_empty() }
 }
 
 // Whether it has had just these inputs and released just these outputs, and has done what one

@@ -1,6 +1,7 @@
 // How the lead, the queue and the trailing core are related. None of this is built.
 //
-// A step of the lead is "in flight" until the trailing core has repeated it, or a retry drops it.
+// A step of the lead is "in flight" until the trailing core has repeated it, or until a
+// disagreement or `take_back` drops it.
 
 part of lockstep
 

@@ -76,11 +76,12 @@ pub fn Machine.step(edit self, program: [Instruction], inputs: [u16]) -> Effect 
 // One cycle of the lead. The trailing core doesn't repeat one that was undone.
 data LeadStep { effect: Effect, machine: Machine, is_compared: Bool, is_undone: Bool = false }
 
-// A flip, and how many steps its core had taken since the last retry.
+// A flip, and how many steps its core had taken since both last started from the checkpoint.
 data PlainFlip { side: Side, cycle: Int, steps_before: Int }
 
-// A pair with no queue. It keeps every input and every step of the lead since the last retry, and
-// its checkpoint is a copy of a whole machine.
+// A pair with no queue, whose checkpoint is a copy of a whole machine. It keeps every input that
+// isn't taken back, and every step of the lead since both cores last started from the checkpoint,
+// as they do after a retry and can after `take_back`.
 pub data PlainPair {
   program: List<Instruction>,
   settings: Settings,

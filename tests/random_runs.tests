@@ -46,7 +46,7 @@ fn random_action(
   }
 }
 
-test "the pair matches the plain one cycle for cycle, with flips in both cores" (seed: u64) {
+test "the pair matches the plain one cycle for cycle, with faults in both cores" (seed: u64) {
   scale = each(Scale.all)
   faults = each(Faults.all)
   feeding = each(Feeding.all)
@@ -101,7 +101,7 @@ fn expect_at(pair: Pair, machine: Machine) {
   for address, value in machine.memory { expect pair.read(address) == value }
 }
 
-test "flips in just one core never change what the program does" (seed: u64, side: Side?) {
+test "faults in just one core never change what the program does" (seed: u64, side: Side?) {
   scale = each(Scale.all)
   faults = each(Faults.all)
   feeding = each(Feeding.all)
