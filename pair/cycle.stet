@@ -159,7 +159,7 @@ fn Pair.step_lead(edit self) {
   // time.
   spec proposal = Proposal { cycle: @cycle, effect, state: @lead, first_flip: @first_lead_flip }
   proof stepping_keeps_first_flips(@queue.items(), @unchecked_flips, proposal)
-  @in_flight = proof_only(@in_flight + [lead_step(before, proposal, is_queued)])
+  @in_flight = proof_only(@in_flight + [LeadStep { before, proposal, is_queued }])
   if is_queued {
     @queue.push_back(Proposal { cycle: @cycle, effect, state: @lead, first_flip: @first_lead_flip })
     @first_lead_flip = none
@@ -186,7 +186,7 @@ fn Pair.due(self) -> read Proposal? {
     @queue.first() == due and due.cycle + @settings.lag == @cycle
   }
 
-  claim if @is_mid_cycle() { result == @in_flight[0].proposal() }
+  claim if @is_mid_cycle() { result == @in_flight[0].queued() }
 
   proof if @is_mid_cycle() { oldest_step_comes_first(@in_flight, @cycle) }
   oldest = try @queue.first()

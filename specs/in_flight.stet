@@ -5,51 +5,36 @@
 
 part of lockstep
 
-spec data LeadStep {
-  cycle: Size,
-  before: Machine,
-  effect: Effect,
-  state: Core,
-  first_flip: Size?,
-  undone: Size,
-  is_queued: Bool,
-}
+// Every step has a proposal here, though the pair only builds those that it queues.
+spec data LeadStep { before: Machine, proposal: Proposal, is_queued: Bool }
 
-spec fn lead_step(before: Machine, proposal: Proposal, is_queued: Bool) -> LeadStep {
-  Proposal { cycle, effect, state, first_flip, undone } = proposal
-  LeadStep { cycle, before, effect, state, first_flip, undone, is_queued }
+spec fn LeadStep.step(self) -> Step {
+  Step { state: @proposal.state.state(), effect: @proposal.effect }
 }
-
-spec fn LeadStep.step(self) -> Step { Step { state: @state.state(), effect: @effect } }
 
 spec fn LeadStep.after(self) -> Machine { @before.after(@step()) }
 
-spec fn LeadStep.proposal(self) -> Proposal? {
-  if @is_queued {
-    Proposal {
-      cycle: @cycle,
-      effect: @effect,
-      state: @state,
-      first_flip: @first_flip,
-      undone: @undone,
-    }
-  } else {
-    none
-  }
+spec fn LeadStep.queued(self) -> Proposal? {
+  if @is_queued { @proposal } else { none }
+}
+
+// The same step, followed by this many cycles that are undone.
+spec fn LeadStep.with_undone(self, undone: Size) -> LeadStep {
+  LeadStep { ..self, proposal: Proposal { ..@proposal, undone } }
 }
 
 // The input that the trailing core gets when it repeats this step, after reading `count` others.
 spec fn LeadStep.input(self, fed: [u16], count: Int) -> u16? {
-  if @effect == :wait { none } else { fed.get(count) }
+  if @proposal.effect == :wait { none } else { fed.get(count) }
 }
 
 // Whether the lead did what a core on its own would have, and queued any effect that it had.
 spec fn LeadStep.is_sound(self, program: [Instruction], fed: [u16]) -> Bool {
   @step() == @before.step(program, @input(fed, @before.state.inputs_read))
-    and (@is_queued or @effect == :nothing)
+    and (@is_queued or @proposal.effect == :nothing)
 }
 
-spec fn proposals(steps: [LeadStep]) -> [Proposal] { steps.filter_map(step => step.proposal()) }
+spec fn proposals(steps: [LeadStep]) -> [Proposal] { steps.filter_map(step => step.queued()) }
 
 // The steps up to the one that queued proposal number `count`, now followed by cycles that are
 // undone.
@@ -57,7 +42,7 @@ spec fn steps_through(steps: [LeadStep], count: Int, undone: Size) -> [LeadStep]
   last = steps.last() else return []
   earlier = steps[..steps.size - 1]
   if proposals(earlier).size >= count { return steps_through(earlier, count, undone) }
-  earlier + [LeadStep { ..last, undone }]
+  earlier + [last.with_undone(undone)]
 }
 
 // Whether each proposal that had read at most this many inputs has kept its place and its cycle.
@@ -88,7 +73,7 @@ spec fn Pair.lead_before(self, at: Int) -> Machine {
 
 // The cycle of one of the steps, or else the one after `now`.
 spec fn step_cycle(steps: [LeadStep], at: Int, now: Int) -> Int {
-  if 0 <= at < steps.size { steps[at].cycle } else { now + 1 }
+  if 0 <= at < steps.size { steps[at].proposal.cycle } else { now + 1 }
 }
 
 // The cycle of the lead's step that the trailing core repeats next.
@@ -146,7 +131,7 @@ spec fn Pair.lead_is_sound(self, now: Int) -> Bool {
     and lead_sees(@queue.items(), agreed_writes(@comparisons), @lead_machine().writes)
     and @checkpoint.inputs_read <= @lead.inputs_read
     and (every step in @in_flight {
-      @checkpoint.inputs_read <= step.state.inputs_read <= @lead.inputs_read
+      @checkpoint.inputs_read <= step.proposal.state.inputs_read <= @lead.inputs_read
     })
     and reads_go_on(@in_flight)
 }
@@ -154,19 +139,21 @@ spec fn Pair.lead_is_sound(self, now: Int) -> Bool {
 // Each cycle up to `now` has one step, unless it was undone. Only a proposal is followed by those.
 spec fn are_consecutive(steps: [LeadStep], now: Int) -> Bool {
   (every at in 0..steps.size {
-    step_cycle(steps, at + 1, now) == steps[at].cycle + steps[at].undone + 1
-      and (steps[at].is_queued or steps[at].undone == 0)
-      and steps[at].cycle + steps.size - at <= now + 1
+    step_cycle(steps, at + 1, now) == steps[at].proposal.cycle + steps[at].proposal.undone + 1
+      and (steps[at].is_queued or steps[at].proposal.undone == 0)
+      and steps[at].proposal.cycle + steps.size - at <= now + 1
   })
     and every later in 0..steps.size {
-      every at in 0..later { steps[at].cycle + later - at <= steps[later].cycle }
+      every at in 0..later {
+        steps[at].proposal.cycle + later - at <= steps[later].proposal.cycle
+      }
     }
 }
 
 spec fn reads_go_on(steps: [LeadStep]) -> Bool {
   every later in 0..steps.size {
     every at in 0..later {
-      steps[at].state.inputs_read <= steps[later].state.inputs_read
+      steps[at].proposal.state.inputs_read <= steps[later].proposal.state.inputs_read
     }
   }
 }
@@ -202,9 +189,11 @@ spec fn Pair.trail_follows(self, cycle: Int) -> Bool {
 // The lead goes on from where each step left it, unless there was a flip just then.
 spec fn Pair.lead_carries_on(self) -> Bool {
   every at in 0..@in_flight.size {
-    @lead_before(at + 1).state == @in_flight[at].state.state() or any flip in @unchecked_flips {
-      flip.side == :lead and flip.cycle == @in_flight[at].cycle + @in_flight[at].undone
-    }
+    @lead_before(at + 1).state == @in_flight[at].proposal.state.state()
+      or any flip in @unchecked_flips {
+        flip.side == :lead
+          and flip.cycle == @in_flight[at].proposal.cycle + @in_flight[at].proposal.undone
+      }
   }
 }
 
