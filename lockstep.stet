@@ -192,8 +192,6 @@ pub fn Pair.reset(edit self) {
 // Adds values for the program's `input` instructions to read, in order.
 pub fn Pair.feed(edit self, values: [u16]) fails Stopped {
   claim fails == (old self).has_stopped()
-  claim if old @status == :safe_stop { identical(self, old self) }
-  claim @memory == old @memory and @checkpoint == old @checkpoint
   claim if succeeds { @inputs.into_list() == (old @inputs).into_list() + values }
   claim if succeeds { @fed == old @fed + values } else { identical(self, old self) }
   claim identical(self, Pair { ..old self, status: @status, inputs: @inputs, fed: @fed })
@@ -275,8 +273,6 @@ pub fn Pair.take_back(edit self, count: Size) -> List<u16> fails Stopped {
 pub fn Pair.flip(edit self, side: Side, register: Register, bit: Bit) fails Stopped {
   claim never allocates
   claim fails == (old self).has_stopped()
-  claim if old @status == :safe_stop { identical(self, old self) }
-  claim @memory == old @memory and @checkpoint == old @checkpoint and @inputs == old @inputs
   claim identical(self, Pair {
     ..old self,
     lead: @lead,

@@ -214,11 +214,10 @@ fn Pair.step_trail(edit self) -> Effect {
 
 // Judges the effect that the trailing core has just had.
 fn Pair.compare(edit self, effect: Effect, edit report: Report) {
-  spec agree = (old self).due() is some(due) and due.effect == effect and due.state == old @trail
-  spec disagree = not agree and ((old self).due() is not none or effect != :nothing)
+  spec comparison = (old self).comparison(effect)
 
   // The history gets this comparison, and the rules that are stated of it still hold.
-  claim @comparisons == old @comparisons + [(old self).comparison(effect)]
+  claim @comparisons == old @comparisons + [comparison]
   claim if (old self).is_mid_cycle() and (old self).trail_has_followed(effect) { @is_valid() }
   claim before false_alarm() {
     not ((old self).is_mid_cycle() and (old self).trail_has_followed(effect))
@@ -243,26 +242,26 @@ fn Pair.compare(edit self, effect: Effect, edit report: Report) {
     @has_an_unflipped_core()
   }
 
-  claim if not disagree { @queue.size == old @queue.size - Int(agree) }
+  claim if not comparison.disagrees() { @queue.size == old @queue.size - Int(comparison.agrees()) }
 
   // A write is released exactly when both cores produced it, and nothing else is.
   claim every address: u16 {
     @read(address)
-      == if agree and effect is :store(written, value) and written == address {
+      == if comparison.agrees() and effect is :store(written, value) and written == address {
         value
       } else {
         (old self).read(address)
       }
   }
 
-  claim if agree and effect is :output(device, value) {
+  claim if comparison.agrees() and effect is :output(device, value) {
     report.outputs == old report.outputs + [Output { cycle: @cycle, device, value }]
   } else {
     report.outputs == old report.outputs
   }
 
   // What both cores agree on takes effect, and a wait does only if the input is still missing.
-  claim if agree {
+  claim if comparison.agrees() {
     @status == match effect {
       :halt => Status.halted
       :trap => :trapped
@@ -271,16 +270,16 @@ fn Pair.compare(edit self, effect: Effect, edit report: Report) {
     }
   }
 
-  claim @checkpoint == if agree { old @trail } else { old @checkpoint }
+  claim @checkpoint == if comparison.agrees() { old @trail } else { old @checkpoint }
   claim has_consumed(old @inputs, @inputs, @checkpoint.inputs_read - old @checkpoint.inputs_read)
   claim @cycle == old @cycle
 
-  claim if not disagree and @status == :safe_stop { old @status == :safe_stop }
+  claim if not comparison.disagrees() and @status == :safe_stop { old @status == :safe_stop }
 
   // Each disagreement uses up a retry, or is a safe stop, and only progress earns retries back.
-  claim if disagree and old @retries_without_progress == @settings.max_retries {
+  claim if comparison.disagrees() and old @retries_without_progress == @settings.max_retries {
     @status == :safe_stop
-  } else if disagree {
+  } else if comparison.disagrees() {
     @status == old @status
       and @retries_without_progress == old @retries_without_progress + 1
       and @lead == @checkpoint
@@ -309,7 +308,7 @@ fn Pair.compare(edit self, effect: Effect, edit report: Report) {
     }
   }
 
-  @comparisons = proof_only(@comparisons + [@comparison(effect)])
+  @comparisons = proof_only(@comparisons + [comparison])
   @in_flight = proof_only(@in_flight[min(1, @in_flight.size)..])
 
   proposal = @due() else {
