@@ -24,7 +24,7 @@ internal spec fn Pair.faults_are_in(self, side: Side) -> Bool {
 
 // Whether neither core has one.
 internal spec fn Pair.is_faultless(self) -> Bool {
-  @unchecked_flips.is_empty() and not @has_stuck_bits
+  not (@has_flip(:lead) or @has_flip(:trail) or @has_stuck_bits)
 }
 
 // Whether one core will come to the next comparison with no flip. The lead already has, if its
