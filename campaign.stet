@@ -7,7 +7,7 @@ must only panic explicitly
 
 part lone_core, proofs/never_wrong
 
-import ./machine/core { Core }
+import ./machine/core { Core, memory_words }
 import ./machine/instructions
 import ./machine/meaning { undisturbed, word_after }
 import ./machine/stuck { StuckBits }
@@ -100,12 +100,10 @@ pub type Campaign {
   start: Pair,
   deadline: Size,
   reference: Run,
-  expected: Behavior,
 }
   claim @start.cycle == 0 and @start.is_faultless() and @start.is_correct_for(@inputs, [])
-  claim @expected.status is :waiting | :halted | :trapped
-  claim @expected.is_undisturbed(@start.source(), @inputs, @reference.pair.instructions_done())
-  claim has_undisturbed_memory(@reference.pair, @start.source(), @inputs)
+  claim @expected().has_finished()
+  claim @expected().is_undisturbed(@start.source(), @inputs, @reference.pair.instructions_done())
 
 // Makes the reference run, for a byte program, all of its inputs and a deadline in cycles.
 pub fn Campaign.new(program: [u8], settings: Settings, inputs: [u16], deadline: Size) -> Campaign
@@ -122,9 +120,8 @@ pub fn Campaign.new(program: [u8], settings: Settings, inputs: [u16], deadline: 
   var reference = Run { pair: start, output_limit: Size.largest() }
   reference.advance_to(deadline)
   if reference.pair.status == :running { panic("the pair was slower than a core alone") }
-  expected = reference.behavior()
-  proof shows_no_fault(reference, :lead, inputs, expected)
-  Campaign { program: decoded, inputs, start, deadline, reference, expected }
+  proof shows_no_fault(reference, :lead, inputs)
+  Campaign { program: decoded, inputs, start, deadline, reference }
 }
 
 // Runs each trial, which is a list of faults in any order. Faults of one cycle go in list order.
@@ -181,9 +178,11 @@ fn Campaign.run_trial(self, faults: [Fault]) -> TrialResult {
   }
 }
 
+fn Campaign.expected(self) -> Behavior { @reference.behavior() }
+
 // A run with one more output than the reference is wrong, whatever else it sends. Keeping no more
 // than that stops a program that has run away from filling memory before the deadline.
-fn Campaign.output_limit(self) -> Size { @expected.outputs.size + 1 }
+fn Campaign.output_limit(self) -> Size { @reference.outputs.size + 1 }
 
 fn Campaign.outcome(self, run: Run) -> Outcome {
   spec side = if run.is_correct_despite(:lead, @inputs) { Side.lead } else { :trail }
@@ -193,21 +192,20 @@ fn Campaign.outcome(self, run: Run) -> Outcome {
 
   claim if is_protected { result != :wrong }
 
-  behavior = run.behavior()
   proof if is_protected {
-    keeps_every_output(run, side, @inputs, @expected, @reference.pair.instructions_done())
-    shows_no_fault(run, side, @inputs, behavior)
+    keeps_every_output(run, side, @inputs, @expected(), @reference.pair.instructions_done())
+    shows_no_fault(run, side, @inputs)
     is_not_wrong(
       @start.source(),
       @inputs,
-      behavior,
+      run.behavior(),
       run.pair.instructions_done(),
-      @expected,
+      @expected(),
       @reference.pair.instructions_done(),
     )
   }
 
-  if @is_wrong(behavior, run.pair.words()) { return :wrong }
+  if run.behavior().is_wrong(@expected()) { return :wrong }
   if run.pair.status == :safe_stop { return :stopped }
   if run.pair.status == :running { return :late }
   if not run.pair.has_registers_of(@reference.pair) { return :latent }
@@ -217,40 +215,41 @@ fn Campaign.outcome(self, run: Run) -> Outcome {
 
 fn Campaign.would_fail_alone(self, schedule: [Fault]) -> Bool {
   alone = run_alone(@program, @inputs, schedule, @deadline, @output_limit())
-  alone.status == :running or @is_wrong(alone.behavior(), alone.memory.value)
+  alone.status == :running or alone.behavior().is_wrong(@expected())
 }
 
-// A run that was cut short hasn't made all of its stores, so its memory isn't judged.
-fn Campaign.is_wrong(self, behavior: Behavior, memory: [u16]) -> Bool {
-  behavior.is_wrong(@expected)
-    or (behavior.status is :halted | :trapped | :waiting and memory != @reference.pair.words())
-}
+// All that a run is judged by, borrowed from a pair's run or a lone core's.
+type Behavior { outputs: [Sent], status: Status, inputs_consumed: Size, memory: [u16] }
 
-// What a run shows to the world outside, apart from its timing. An output is a device and a value.
-type Behavior { outputs: List<(u16, u16)>, status: Status, inputs_consumed: Size }
+// An output without its timing: a device, and a value.
+type Sent = (u16, u16)
 
+// Says whether the program came to its own end, and wasn't cut short by a safe stop or the
+// deadline.
+fn Behavior.has_finished(self) -> Bool { @status is :halted | :trapped | :waiting }
+
+// A run that was cut short hasn't made all of its reads and stores, so only its outputs are judged.
 fn Behavior.is_wrong(self, expected: Behavior) -> Bool {
-  match @status {
-    :running | :safe_stop => @outputs != expected.outputs.first_items(@outputs.size)
-    :halted | :trapped | :waiting => self != expected
-  }
+  if @has_finished() { return self != expected }
+  @outputs != expected.outputs.first_items(@outputs.size)
 }
 
 // A pair, and what it has reported, apart from any outputs past the limit.
 type Run {
   pair: Pair,
   output_limit: Size,
-  outputs: List<Output> = [],
+  outputs: List<Sent> = [],
   retries: Size = 0,
   first_disagreement: Disagreement? = none,
-}
+} where outputs.size <= output_limit
 
 // Whether it's correct for these inputs, has faults in no other core, and has kept its outputs.
 spec fn Run.is_correct_despite(self, faulty: Side, inputs: [u16]) -> Bool {
   released = @pair.released()
   @pair.is_correct_for(inputs, released)
     and @pair.faults_are_in(faulty)
-    and @outputs == released[..min(released.size, @output_limit)]
+    and @outputs
+      == released.map(output => (output.device, output.value))[..min(released.size, @output_limit)]
 }
 
 // Whether the faults are in order of cycle, and all before the deadline.
@@ -309,8 +308,8 @@ fn Run.advance_to(edit self, cycle: Size) {
     }
 
     report = @pair.run(min(cycle - @pair.cycle, batch_cycles))
-    @outputs.extend(report.outputs)
-    if @outputs.size > @output_limit { @outputs.truncate(@output_limit) }
+    kept = report.outputs.first_items(@output_limit - @outputs.size)
+    @outputs.extend(kept.map(output => (output.device, output.value)))
     for found in report.disagreements {
       if @first_disagreement is none { @first_disagreement = found }
       if found.response == :retry { @retries += 1 }
@@ -337,8 +336,9 @@ fn Run.make(edit self, fault: Fault, side: Side) {
 
 fn Run.behavior(self) -> Behavior {
   Behavior {
-    outputs: @outputs.map(output => (output.device, output.value)),
+    outputs: @outputs,
     status: @pair.status,
     inputs_consumed: @pair.inputs_consumed(),
+    memory: @pair.words(),
   }
 }

@@ -14,7 +14,7 @@ must only panic explicitly
 part pair/cycle, pair/faults, pair/taking_back
 part specs/faults, specs/first_flips, specs/history, specs/in_flight, proofs/lemmas
 
-import ./machine/core { Core }
+import ./machine/core { Core, memory_words }
 import ./machine/instructions
 import ./machine/meaning { Machine, Step, with_write, word_after }
 import ./machine/stuck { StuckBits, bit_of }
@@ -25,8 +25,6 @@ pub type Effect = core.Effect
 pub type Instruction = instructions.Instruction
 pub type InvalidProgram = instructions.InvalidProgram
 pub type Register = instructions.Register
-
-const memory_words = 1 << 16
 
 pub type Cycles = Int where it >= 1
 

@@ -6,11 +6,11 @@ part of campaign
 type LoneCore {
   core: Core = Core.new(),
   stuck_bits: StuckBits = StuckBits.new(),
-  memory: Box<[u16; 1 << 16]> = Box.of([0; 1 << 16]),
+  memory: Box<[u16; memory_words]> = Box.of([0; memory_words]),
   cycle: Size = 0,
   status: Status = :running,
   output_limit: Size,
-  outputs: List<(u16, u16)> = [],
+  outputs: List<Sent> = [],
 }
 
 // Takes a schedule as `run_pair` does. The core stands in for the lead, and gets just its faults.
@@ -33,7 +33,12 @@ fn run_alone(
 }
 
 fn LoneCore.behavior(self) -> Behavior {
-  Behavior { outputs: @outputs, status: @status, inputs_consumed: @core.inputs_read }
+  Behavior {
+    outputs: @outputs,
+    status: @status,
+    inputs_consumed: @core.inputs_read,
+    memory: @memory.value,
+  }
 }
 
 fn LoneCore.make(edit self, fault: Fault) {

@@ -6,6 +6,9 @@ import ./instructions { Bit, Instruction, Register }
 import ./meaning { State, Step }
 import ./stuck { StuckBits, bit_of }
 
+// An address has 16 bits.
+pub const memory_words = 1 << 16
+
 // What a core asks of the world outside it in one cycle.
 pub type Effect =
   | nothing

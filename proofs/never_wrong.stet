@@ -3,7 +3,7 @@
 
 part of campaign
 
-spec fn sent(writes: [Effect]) -> [(u16, u16)] {
+spec fn sent(writes: [Effect]) -> [Sent] {
   last = writes.last() else return []
   earlier = sent(writes[..writes.size - 1])
   if last is :output(device, value) { earlier + [(device, value)] } else { earlier }
@@ -16,6 +16,8 @@ spec fn Behavior.is_undisturbed(self, program: [Instruction], inputs: [u16], cou
   count >= 0
     and @outputs == sent(machine.writes)
     and @inputs_consumed == machine.state.inputs_read
+    and @memory.size == 65_536
+    and (every at in 0..65_536 { @memory[at] == word_after(machine.writes, u16(at)) })
     and match @status {
       :running | :safe_stop => true
       :waiting => next == :wait
@@ -24,22 +26,13 @@ spec fn Behavior.is_undisturbed(self, program: [Instruction], inputs: [u16], cou
     }
 }
 
-spec fn has_undisturbed_memory(pair: Pair, program: [Instruction], inputs: [u16]) -> Bool {
-  writes = undisturbed(program, inputs, pair.instructions_done()).writes
-  pair.words().size == 65_536
-    and every at in 0..65_536 { pair.words()[at] == word_after(writes, u16(at)) }
-}
-
 // The same of a run whose faults were all in one core.
-proof fn shows_no_fault(run: Run, side: Side, inputs: [u16], behavior: Behavior) {
-  require run.is_correct_despite(side, inputs),
-    run.outputs.size < run.output_limit,
-    behavior.is_of(run)
-  claim behavior.is_undisturbed(run.pair.source(), inputs, run.pair.instructions_done())
-  claim has_undisturbed_memory(run.pair, run.pair.source(), inputs)
+proof fn shows_no_fault(run: Run, side: Side, inputs: [u16]) {
+  require run.is_correct_despite(side, inputs), run.outputs.size < run.output_limit
+  claim run.behavior().is_undisturbed(run.pair.source(), inputs, run.pair.instructions_done())
 
   writes = undisturbed(run.pair.source(), inputs, run.pair.instructions_done()).writes
-  outputs_are_sent(run.outputs, writes)
+  outputs_are_sent(run.pair.released(), writes)
 }
 
 // Such a run sends no more than one that has finished, so it doesn't reach its limit.
@@ -52,19 +45,13 @@ proof fn keeps_every_output(
 ) {
   require run.is_correct_despite(side, inputs)
   require expected.is_undisturbed(run.pair.source(), inputs, expected_count)
-  require expected.status is :waiting | :halted | :trapped
+  require expected.has_finished()
   claim run.outputs.size <= expected.outputs.size
 
   program = run.pair.source()
   count = run.pair.instructions_done()
   outputs_are_sent(run.pair.released(), undisturbed(program, inputs, count).writes)
   goes_on_from(program, inputs, min(count, expected_count), max(count, expected_count))
-}
-
-spec fn Behavior.is_of(self, run: Run) -> Bool {
-  @outputs == run.outputs.map(output => (output.device, output.value))
-    and @status == run.pair.status
-    and @inputs_consumed == run.pair.inputs_consumed()
 }
 
 proof fn outputs_are_sent(outputs: [Output], writes: [Effect]) {
@@ -89,11 +76,8 @@ proof fn is_not_wrong(
 ) {
   require behavior.is_undisturbed(program, inputs, count)
   require expected.is_undisturbed(program, inputs, expected_count)
-  require expected.status is :waiting | :halted | :trapped
+  require expected.has_finished()
   claim not behavior.is_wrong(expected)
-  claim if behavior.status is :waiting | :halted | :trapped {
-    undisturbed(program, inputs, count) == undisturbed(program, inputs, expected_count)
-  }
 
   goes_on_from(program, inputs, min(count, expected_count), max(count, expected_count))
 }
