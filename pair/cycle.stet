@@ -6,52 +6,38 @@ part of lockstep
 // Does the work of `run`, apart from stuck bits. Testing for those in this loop would cost every
 // pair a tenth of its speed.
 fn Pair.run_cycles(edit self, cycles: Size) -> Report {
-  claim if (old self).is_valid() { @is_valid() }
-  claim if (old self).is_protected() { @is_protected() }
-  claim if (old self).is_valid() and (old self).is_apart_when_promised() {
-    @is_apart_when_promised()
-  }
-
-  claim if old @status != :running { identical(self, old self) and result == Report {} }
-  claim @status != :running or @cycle == old @cycle + cycles
-  claim old @cycle <= @cycle <= old @cycle + cycles
+  // What's compared is what the trailing core has just done.
   claim before Pair.compare(_, effect, _) {
     last Pair.step_trail returned produced and effect == produced
   }
 
-  claim agreed_outputs(@comparisons) == agreed_outputs(old @comparisons) + result.outputs
-  claim if (old self).is_valid() { @has_reported(old self, result.disagreements) }
-  claim if (old self).is_valid() { are_prompt(result.disagreements, @settings) }
-  claim if (old self).is_valid() { are_timed_from(result.disagreements, old @unchecked_flips) }
-  claim if @status == :safe_stop { old @status == :safe_stop or result.disagreements.size > 0 }
-  claim before false_alarm() { not (old self).is_valid() }
-  claim @instructions_done() >= (old self).instructions_done() + result.outputs.size
-  claim @inputs_consumed() >= (old self).inputs_consumed()
-  claim has_consumed(old @inputs, @inputs, @inputs_consumed() - (old self).inputs_consumed())
-  claim @fed == old @fed
-  claim every flip in @unchecked_flips { (old @unchecked_flips).has(flip) }
+  // These repeat claims of `run`, whose proof is far slower without them.
+  claim if (old self).is_valid() { @is_valid() }
+  claim @status != :running or @cycle == old @cycle + cycles
+  claim old @cycle <= @cycle <= old @cycle + cycles
 
+  // The invariants are the claims of `run` and of Pair, said of the cycles so far. The prover needs
+  // them to carry those claims through the loop.
   var report = Report {}
   for done in 0..cycles {
     invariant @cycle == old @cycle + done
-    invariant if (old self).is_valid() { @is_valid() }
+    invariant @instructions_done() >= (old self).instructions_done() + report.outputs.size
     invariant agreed_outputs(@comparisons) == agreed_outputs(old @comparisons) + report.outputs
+    invariant every flip in @unchecked_flips { (old @unchecked_flips).has(flip) }
+    invariant if (old self).is_protected() { @is_protected() }
+    invariant if (old self).is_valid() { @is_valid() }
     invariant if (old self).is_valid() { @has_reported(old self, report.disagreements) }
     invariant if (old self).is_valid() { are_prompt(report.disagreements, @settings) }
-    invariant if @status == :safe_stop {
-      old @status == :safe_stop or report.disagreements.size > 0
-    }
-
     invariant if (old self).is_valid() {
       are_timed_from(report.disagreements, old @unchecked_flips)
     }
 
-    invariant every flip in @unchecked_flips { (old @unchecked_flips).has(flip) }
-
-    invariant if (old self).is_protected() { @is_protected() }
-    invariant @instructions_done() >= (old self).instructions_done() + report.outputs.size
     invariant if (old self).is_valid() and (old self).is_apart_when_promised() {
       @is_apart_when_promised()
+    }
+
+    invariant if @status == :safe_stop {
+      old @status == :safe_stop or report.disagreements.size > 0
     }
 
     if @status != :running { break }
@@ -65,6 +51,7 @@ fn Pair.run_cycles(edit self, cycles: Size) -> Report {
 inline fn Pair.tick(edit self, edit report: Report) {
   proved require @status == :running
 
+  // These are one cycle's share of the invariants in `run_cycles`.
   claim if (old self).is_valid() { @is_valid() }
   claim if (old self).is_protected() { @is_protected() }
   claim @instructions_done() - (old self).instructions_done()
