@@ -1,7 +1,12 @@
 # lockstep
-A processor that checks itself, to practice fault testing on. It runs one byte program on two invented cores, the second a few cycles behind the first. Each write waits in a queue until both cores have produced it. You flip or stick bits in either core's registers, and get back the released outputs, the detection delays and the retries. A campaign runs many such trials, and says what became of each.
+This package simulates a processor that checks itself. It's for engineers, such as those who build medical devices, who want to practice fault testing without the hardware.
 
-Add it to a Stet program with `stet add PATH local/lockstep`, where PATH is this folder.
+It runs one program on two invented cores, with the trailing core a few cycles behind the lead. Each write waits in a queue until both cores have produced it. If they disagree, they retry from their last checkpoint, and if they keep disagreeing, they make a safe stop. You flip or stick bits in either core's registers, and get back the outputs that were released, the retries, and how long each fault took to find.
+
+It's proved that faults in just one core never change what the program does. Faults in both cores can, so read the [two warnings](#two-warnings). The full lists of [what's proved](#whats-proved) and [what's only tested](#whats-only-tested) are further down.
+
+## A first run
+Add the package to a Stet program with `stet add PATH local/lockstep`, where PATH is this folder. The example below loads a small program, the doubler, and flips a bit in the lead. The cores disagree and retry, and only the right values come out.
 
 ```stet
 import local/lockstep { Pair, Settings }
@@ -31,7 +36,36 @@ cycle 14: 100
 retries: 1, status: waiting
 ```
 
-demo/main.stet runs campaigns on an infusion pump's controller, and then forces a safe stop with a stuck bit. Build and run it with `stet run demo/main.stet`.
+For a larger example, run `stet run demo/main.stet`. It runs campaigns of faults on an infusion pump's controller, and then forces a safe stop with a stuck bit.
+
+## Two warnings
+**Flips in both cores can release a wrong write, with no disagreement.** That happens whenever they leave the cores alike by the next comparison, as the same flip at the same instruction of each does. A flip that hits both in the same cycle can do it too, even in a register that's in use.
+
+With `check_interval: 1`, one such flip can't, except before the first cycle or just after a retry, when both cores are at the same instruction. Taking inputs back is no exception. That promise is for one flip, and two can get through: the second can come just after the first one's retry, or meet the trailing core at the instruction where the first met the lead. A bit that's stuck alike in both cores can get through at any interval.
+
+**A consumed input may not have led to its output.** An input is consumed once both cores agree that they have read it, and a safe stop can come between that and the output. For example, feed the demo's pump doses of 20 and 35, run 10 cycles, stick bit 0 of the trailing core's `:r5` at 1, and run on. The pump stops with one input consumed and a total of 20 in memory, but its motor has had nothing.
+
+If you then reset and feed only what comes after `inputs_consumed()`, you skip that dose. If you feed everything again, the program starts over, and repeats any output that it had already sent. So go by the outputs that `run` reported when you decide what to feed.
+
+## Writing a program
+A program is a list of instructions, which `encode` turns into bytes. Each core has eight 16-bit registers, `:r0` to `:r6` and the program counter `:pc`, which counts instructions. The cores share 65,536 words of memory, and a separate read-only program of up to 65,536 instructions. Everything starts at 0, each instruction takes one cycle, and arithmetic is unsigned and wraps.
+
+An instruction is four bytes: the opcode, `a * 16 + b` for its registers (`:pc` is 7), and the number `n`, low byte first.
+
+| Opcode | Instruction | What it does |
+|-|-|-|
+| 0 | `:halt` | Stops. |
+| 1, 2 | `:set(a, n)`, `:move(a, b)` | Puts n or b in a. |
+| 3, 4 | `:add(a, b)`, `:add_number(a, n)` | Adds b or n to a. |
+| 5, 6 | `:subtract(a, b)`, `:multiply(a, b)` | Puts a − b or a × b in a. |
+| 7, 8, 9 | `:bit_and(a, b)`, `:bit_or(a, b)`, `:bit_xor(a, b)` | Combines b into a. |
+| 10, 11 | `:shift_left(a, n)`, `:shift_right(a, n)` | Shifts a by 0 to 15 bits. |
+| 12, 13 | `:load(a, b, n)`, `:store(a, b, n)` | Reads or writes a at address b + n. |
+| 14 | `:input(a)` | Reads the next input into a, and waits if there's none. |
+| 15 | `:output(a, n)` | Sends a to device n. |
+| 16 | `:jump(n)` | Goes to instruction n. |
+| 17 | `:call(a, n)` | Goes to n, with the return position in a. `:move(:pc, a)` returns. |
+| 18, 19, 20 | `:jump_if_equal(a, b, n)`, `:jump_if_not_equal(a, b, n)`, `:jump_if_less(a, b, n)` | Goes to n if a = b, a ≠ b or a < b. |
 
 ## Calls
 | Call | What it does |
@@ -55,6 +89,8 @@ demo/main.stet runs campaigns on an infusion pump's controller, and then forces 
 | `max_retries` | 3 | The retries allowed in a row with no progress. The next disagreement is a safe stop. |
 
 ## Campaigns
+A campaign runs many trials of one program, each with its own faults, and says what became of each. This one tries a flip and a stuck bit on the doubler, and then every single flip in the lead.
+
 ```stet
 import local/lockstep { Settings }
 import local/lockstep/campaign { Campaign, Fault }
@@ -89,7 +125,7 @@ covers 206 of 206
 
 A fault's target is `:lead`, `:trail` or `:both`, and its kind is `:flip`, `:stuck_at_0` or `:stuck_at_1`. It's made once, when `cycle` cycles have run, and only if another follows. Ties go in list order.
 
-| Outcome, the first that fits | The trial |
+| Outcome, the first that fits | What happened in the trial |
 |-|-|
 | `:wrong` | Its outputs aren't the reference's or a beginning of them. Or it halted, trapped or waited, and its outputs, status, count of consumed inputs or memory differ from the reference's. |
 | `:stopped` | It made a safe stop. |
@@ -97,44 +133,28 @@ A fault's target is `:lead`, `:trail` or `:both`, and its kind is `:flip`, `:stu
 | `:latent` | A register of either core ends unlike the reference's. |
 | `:recovered` | The cores disagreed. |
 | `:masked` | A fault changed a bit. |
-| `:dormant` | None did. |
+| `:dormant` | No fault changed a bit. |
 
 Memory is judged only as it ends, so a wrong store that's later put right doesn't count. It isn't judged after a safe stop or at the deadline.
 
 A trial is dangerous if it's wrong, or if one core with no checking would be wrong or late, given just the faults that target the lead or both.
 
-A sweep has 128 trials for each cycle of the reference, so its time grows with the square of the run's length. It takes about a second for 400 cycles, and 45 seconds for 4,000. Keep the deadline modest, since a fault that makes the program loop forever is followed all the way to it.
-
 ## How it checks itself
-The lead queues each store, output, wait, halt and trap, along with its registers. When the trailing core gets there, both the effect and the registers have to match. Then the write is released, and those registers become the checkpoint: 32 bytes, with two counts. Memory and the devices are always at the checkpoint, so a retry just empties the queue and reloads both cores. Inputs stay recorded until the checkpoint passes them, and a retry reads them from that record.
+The lead queues each store, output, wait, halt and trap, along with its registers. If it has had none of those for `check_interval` cycles, it queues just its registers. When the trailing core gets there, both the effect and the registers have to match, and anything else is a disagreement. On a match the write is released, and those registers become the checkpoint: 32 bytes, with two counts.
 
-So a core can have read an input that isn't consumed yet. If `take_back` removes such an input, the lead goes back to the last entry that it queued before the read, so each write up to there comes out in the cycle when it was due. If there's no such entry, or the trailing core has read the input too, both start again from the checkpoint, with the lead one step ahead. No retry is counted. What follows the read can come later than it would have, and a flip can be undone with no report. Taking back inputs that neither core has read doesn't disturb them.
+Memory and the devices are always at the checkpoint, so a retry just empties the queue and reloads both cores. Inputs stay recorded until the checkpoint passes them, and a retry reads them from that record.
 
 A flip in one core is found within `lag + check_interval` cycles, unless it no longer matters by then, as when the program has overwritten it.
 
-**Flips in both cores can release a wrong write, with no disagreement.** That happens whenever they leave the cores alike by the next comparison, as the same flip at the same instruction of each does. A flip that hits both in the same cycle can do it too, even in a register that's in use. With `check_interval: 1`, one such flip can't, except before the first cycle or just after a retry, when both cores are at the same instruction. Taking inputs back is no exception. **That promise is for one flip, and two can get through:** the second can come just after the first one's retry, or meet the trailing core at the instruction where the first met the lead. A bit that's stuck alike in both cores can get through at any interval.
+### Taking back an input that a core has read
+Taking back inputs that neither core has read doesn't disturb the cores. But a core can have read an input that isn't consumed yet. If `take_back` removes such an input, the lead goes back to the last entry that it queued before the read, so each write up to there comes out in the cycle when it was due. If there's no such entry, or the trailing core has read the input too, both start again from the checkpoint, with the lead one step ahead.
 
-## The cores
-Each has eight 16-bit registers, `:r0` to `:r6` and the program counter `:pc`, which counts instructions. They share 65,536 words of memory, and a separate read-only program of up to 65,536 instructions. Everything starts at 0, each instruction takes one cycle, and arithmetic is unsigned and wraps.
+No retry is counted. What follows the read can come later than it would have, and a flip can be undone with no report.
 
-An instruction is four bytes: the opcode, `a * 16 + b` for its registers (`:pc` is 7), and the number `n`, low byte first.
+## Speed
+These timings are rough, and vary with the machine and its load. bench/main.stet has measured about 9 to 17 ns for a cycle of both cores, and about 100 ns for a flip with its retry. Each load of the lead searches the queue, so a lag in the thousands can make a cycle take microseconds.
 
-| Opcode | Instruction | What it does |
-|-|-|-|
-| 0 | `:halt` | Stops. |
-| 1, 2 | `:set(a, n)`, `:move(a, b)` | Puts n or b in a. |
-| 3, 4 | `:add(a, b)`, `:add_number(a, n)` | Adds b or n to a. |
-| 5, 6 | `:subtract(a, b)`, `:multiply(a, b)` | Puts a − b or a × b in a. |
-| 7, 8, 9 | `:bit_and(a, b)`, `:bit_or(a, b)`, `:bit_xor(a, b)` | Combines b into a. |
-| 10, 11 | `:shift_left(a, n)`, `:shift_right(a, n)` | Shifts a by 0 to 15 bits. |
-| 12, 13 | `:load(a, b, n)`, `:store(a, b, n)` | Reads or writes a at address b + n. |
-| 14 | `:input(a)` | Reads the next input into a, and waits if there's none. |
-| 15 | `:output(a, n)` | Sends a to device n. |
-| 16 | `:jump(n)` | Goes to instruction n. |
-| 17 | `:call(a, n)` | Goes to n, with the return position in a. `:move(:pc, a)` returns. |
-| 18, 19, 20 | `:jump_if_equal(a, b, n)`, `:jump_if_not_equal(a, b, n)`, `:jump_if_less(a, b, n)` | Goes to n if a = b, a ≠ b or a < b. |
-
-bench/main.stet measures 5 to 8 ns for a cycle of both cores, and about 60 ns for a flip with its retry. Each load of the lead searches the queue, so a lag in the thousands can make a cycle take microseconds.
+A sweep has 128 trials for each cycle of the reference, so its time grows with the square of the run's length. It takes a second or two for 400 cycles, and about a minute for 4,000. Keep the deadline modest, since a fault that makes the program loop forever is followed all the way to it.
 
 ## What's proved
 These hold for every program, setting and order of calls.
@@ -162,8 +182,6 @@ The compiler also checks that making a checkpoint or a retry allocates nothing, 
 - They don't say that the pair gets anything done, even with no faults. That the lead reads an input when there is one, and doesn't go on waiting, is only tested. Enough flips can always force a safe stop or make a trial late.
 - Going back undoes flips that hadn't been compared. That only a retry or `take_back` sends a core back is only tested, and so is how far `take_back` sends it when there are faults.
 
-To read them, start with proved.stet, which states the first rule, and the one for a flip in both cores, of the public calls alone. The rest are the claims in lockstep.stet, whose terms are defined in specs/, and those in campaign.stet. Most start from `is_valid`, which `Pair(…)` is proved to make true and every call to keep true.
-
 ## What's only tested
 Random programs, inputs, take-backs, flips and stuck bits, with lags of up to 300, are compared with a slow pair that copies whole machines, and with a single undisturbed core. Random campaigns are compared with making each trial's faults by hand, a cycle at a time. That, and examples, cover the rest:
 - That a checkpoint or a retry doesn't copy memory into space that's already there. test/no_copy.stet times each kind against a real copy.
@@ -175,3 +193,19 @@ Random programs, inputs, take-backs, flips and stuck bits, with lags of up to 30
 - When a campaign is refused, which trials a sweep has, and the summary's counts.
 - That the opcodes and the bytes' layout are those above, and which error a bad program gets.
 - The count that `retries()` gives, and the registers that the cores keep after a safe stop.
+
+## Finding your way in the code
+| Where | What's there |
+|-|-|
+| lockstep.stet | The pair's types and public calls, with their claims. |
+| pair/ | The work behind those calls. To follow one cycle, read `tick` in cycle.stet. |
+| campaign.stet, lone_core.stet | Campaigns, and the core with no checking that tells whether a trial is dangerous. |
+| machine/ | One core, its instructions and its stuck bits. |
+| proved.stet | The rule on faults in one core, and the one on a flip in both, stated of the public calls alone. To read the proofs, start here. |
+| specs/ | The terms that the claims use. Most claims start from `is_valid`, which `Pair(…)` is proved to make true and every call to keep true. |
+| proofs/ | Lemmas, and the proofs that `stet prove --thorough` has saved. |
+| tests/ | The tests that `stet test` runs, which see the package as a user does. A .tests file beside a module, such as lockstep.tests, tests it from inside. |
+| test/ | Scripts, which are whole programs that check the largest inputs, time and memory. They only run with `stet test --scripts`, which looks for them in a folder of this name. |
+| demo/, bench/ | The pump, and the benchmark. |
+
+NOTES.md has the rules that must always hold, and the finer rules that this page leaves out.
