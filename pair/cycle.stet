@@ -203,7 +203,8 @@ fn Pair.step_trail(edit self) -> Effect {
 fn Pair.compare(edit self, effect: Effect, edit report: Report) {
   spec comparison = (old self).comparison(effect)
 
-  // The history gets this comparison, and the rules that are stated of it still hold.
+  // The history gets this comparison, and the rules that are stated of it still hold. Several of
+  // these repeat claims of `tick`, whose proof rests on them.
   claim @comparisons == old @comparisons + [comparison]
   claim if (old self).is_mid_cycle() and (old self).trail_has_followed(effect) { @is_valid() }
   claim before false_alarm() {
