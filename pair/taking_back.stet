@@ -98,8 +98,9 @@ fn Pair.remove_inputs(edit self, kept: Size) -> List<u16> {
   claim if (old self).is_valid() { @is_valid() and @fed + result == old @fed }
   claim if (old self).is_valid() and (old self).is_on_course() { @is_on_course() }
 
-  // What the checkpoint and the cores have done didn't depend on the inputs that they never read.
   spec remaining = @fed.first_items(@inputs_consumed() + kept)
+
+  // What the checkpoint and the cores have done didn't depend on the inputs that they never read.
   proof if (old self).is_valid() {
     meaning.taking_back_is_harmless(@agreed_machine(), @program, @fed, remaining.size)
     meaning.taking_back_is_harmless(@trail_machine(), @program, @fed, remaining.size)
