@@ -11,11 +11,6 @@ fn Pair.run_cycles(edit self, cycles: Size) -> Report {
     last Pair.step_trail returned produced and effect == produced
   }
 
-  // These repeat claims of `run`, whose proof is far slower without them.
-  claim if (old self).is_valid() { @is_valid() }
-  claim @status != :running or @cycle == old @cycle + cycles
-  claim old @cycle <= @cycle <= old @cycle + cycles
-
   // The invariants are the claims of `run` and of Pair, said of the cycles so far. The prover needs
   // them to carry those claims through the loop.
   var report = Report {}
