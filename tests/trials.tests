@@ -191,6 +191,26 @@ test "a long trial is followed to its end, whether it recovers or runs away" {
   expect row(trial(runaway, [fault(:flip, :both, :r1, 0, 0)])) == (:wrong, 300_000, 0, none)
 }
 
+// A trial runs 65,536 cycles at a time.
+test "a trial in an endless loop ends at its deadline, at the end of a batch or just past it" {
+  deadline = each(65_536, 65_537)
+  result = trial(on_doubler(deadline), [fault(:stuck_at_1, :both, :pc, 0, 0)])
+  expect row(result) == (:late, deadline, 0, none) and result.is_dangerous
+}
+
+test "a trial that keeps retrying ends at a safe stop, or else at its deadline" {
+  stuck = fault(:stuck_at_1, :lead, :r1, 0, 0)
+  expect row(trial(on_doubler(70_000), [stuck])) == (:stopped, 20, 3, (5, 5))
+
+  patient = Campaign(doubler(), Settings { max_retries: 1_000_000_000 }, [21, 50], 70_000)
+  expect row(trial(patient, [stuck])) == (:late, 70_000, 14_000, (5, 5))
+}
+
+test "a trial that recovers ends long before a distant deadline" {
+  expect row(trial(on_doubler(1_000_000_000), [fault(:flip, :lead, :r1, 3, 1)]))
+    == (:recovered, 16, 1, (5, 4))
+}
+
 test "a trial that halts, waits or traps is wrong if a word of memory ends up different" {
   ending = each(Instruction.halt, :input(:r2), :jump(9))
   campaign = on_program([:store(:r1, :r0, each(u16(0), 65_535)), :set(:r1, 0), ending])
