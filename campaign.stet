@@ -108,6 +108,11 @@ pub type Campaign {
 // Makes the reference run, for a byte program, all of its inputs and a deadline in cycles.
 pub fn Campaign.new(program: [u8], settings: Settings, inputs: [u16], deadline: Size) -> Campaign
     fails InvalidProgram | ReferenceStillRunning {
+  claim terminates
+  claim if succeeds {
+    result.deadline == deadline and result.reference.pair.cycle <= deadline
+  }
+
   var start = Pair(program, settings)
   start.feed(inputs) catch _ { panic("a new pair had stopped") }
 
@@ -126,8 +131,10 @@ pub fn Campaign.new(program: [u8], settings: Settings, inputs: [u16], deadline: 
 
 // Runs each trial, which is a list of faults in any order. Faults of one cycle go in list order.
 pub fn Campaign.run(self, trials: [List<Fault>]) -> Results {
+  claim terminates
   claim result.trials.size == trials.size
   claim every at in 0..trials.size { result.trials[at].is_sound_for(trials[at]) }
+  claim every trial in result.trials { trial.ends_by(@deadline) }
 
   Results { trials: trials.map(faults => @run_trial(faults)) }
 }
@@ -135,6 +142,8 @@ pub fn Campaign.run(self, trials: [List<Fault>]) -> Results {
 // Tries each single fault of one kind, by cycle, then register, then bit. The cycles go from 0 to
 // the reference's last minus one.
 pub fn Campaign.sweep(self, target: Target, kind: Kind) -> Results {
+  claim terminates
+  claim every trial in result.trials { trial.ends_by(@deadline) }
   claim if target != :both {
     every trial in result.trials { trial.outcome != :wrong }
   }
@@ -156,6 +165,11 @@ spec fn TrialResult.is_sound_for(self, faults: [Fault]) -> Bool {
   @faults == faults and if are_in(faults, :lead) or are_in(faults, :trail) { @outcome != :wrong }
 }
 
+// It ran no cycle past the deadline, and it's only called late if it got that far.
+spec fn TrialResult.ends_by(self, deadline: Size) -> Bool {
+  @last_cycle <= deadline and if @outcome == :late { @last_cycle == deadline }
+}
+
 spec fn are_in(faults: [Fault], side: Side) -> Bool {
   every fault in faults {
     fault.target == if side == :lead { Target.lead } else { :trail }
@@ -163,7 +177,7 @@ spec fn are_in(faults: [Fault], side: Side) -> Bool {
 }
 
 fn Campaign.run_trial(self, faults: [Fault]) -> TrialResult {
-  claim result.is_sound_for(faults)
+  claim result.is_sound_for(faults) and result.ends_by(@deadline)
 
   schedule = faults.filter(fault => fault.cycle < @deadline).sorted_by(fault => fault.cycle)
   run = run_pair(@start, schedule, @deadline, @output_limit())
@@ -191,6 +205,7 @@ fn Campaign.outcome(self, run: Run) -> Outcome {
     and run.output_limit == @output_limit()
 
   claim if is_protected { result != :wrong }
+  claim if result == :late { run.pair.status == :running }
 
   proof if is_protected {
     keeps_every_output(run, side, @inputs, @expected(), @reference.pair.instructions_done())
@@ -214,6 +229,8 @@ fn Campaign.outcome(self, run: Run) -> Outcome {
 }
 
 fn Campaign.would_fail_alone(self, schedule: [Fault]) -> Bool {
+  proved require is_schedule(schedule, @deadline)
+
   alone = run_alone(@program, @inputs, schedule, @deadline, @output_limit())
   alone.status == :running or alone.behavior().is_wrong(@expected())
 }
@@ -261,6 +278,8 @@ spec fn is_schedule(faults: [Fault], deadline: Int) -> Bool {
 fn run_pair(start: Pair, schedule: [Fault], deadline: Size, output_limit: Size) -> Run {
   proved require start.cycle == 0 and is_schedule(schedule, deadline)
   claim result.pair.source() == start.source() and result.output_limit == output_limit
+  claim result.pair.cycle <= deadline
+  claim result.pair.status != :running or result.pair.cycle == deadline
   claim every side: Side, inputs: List<u16> {
     if start.is_correct_for(inputs, []) and start.faults_are_in(side) and are_in(schedule, side) {
       result.is_correct_despite(side, inputs)
@@ -291,6 +310,7 @@ fn Run.advance_to(edit self, cycle: Size) {
     (old @pair).is_valid() and (old @pair).is_faultless() and old @pair.status == :running
 
   claim @pair.cycle <= cycle and @pair.source() == (old @pair).source()
+  claim @pair.status != :running or @pair.cycle == cycle
   claim every side: Side, inputs: List<u16> {
     if (old self).is_correct_despite(side, inputs) { @is_correct_despite(side, inputs) }
   }

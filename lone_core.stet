@@ -21,6 +21,9 @@ fn run_alone(
   deadline: Size,
   output_limit: Size,
 ) -> LoneCore {
+  proved require is_schedule(schedule, deadline)
+  claim result.cycle <= deadline
+
   var lone = LoneCore { output_limit }
   for fault in schedule {
     lone.advance_to(fault.cycle, program, inputs)
