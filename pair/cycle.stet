@@ -11,6 +11,10 @@ fn Pair.run_cycles(edit self, cycles: Size) -> Report {
     last Pair.step_trail returned produced and effect == produced
   }
 
+  // This repeats a claim of `run`, which a campaign's loop needs in order to end. `stet prove` can
+  // do without it, but the quicker search that reports on the package to its users can't.
+  claim @status != :running or @cycle == old @cycle + cycles
+
   // The invariants are the claims of `run` and of Pair, said of the cycles so far. The prover needs
   // them to carry those claims through the loop.
   var report = Report {}
