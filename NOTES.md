@@ -11,6 +11,7 @@
 8. What's taken back is the newest of what was fed and isn't consumed, in order. No input comes back twice, and none that came back has any part in what the program does.
 9. With no faults, taking back never moves a write that comes before the inputs taken back.
 10. A trial's result is what making its faults by hand on a new pair gives, whatever other trials the campaign has.
+11. Every trial, and every reference run, ends by its deadline, whatever the program, the settings and the faults.
 
 ## Other rules
 These are the ones that neither SPEC.md nor README.md gives.

@@ -160,6 +160,7 @@ A sweep has 128 trials for each cycle of the reference, so its time grows with t
 These hold for every program, setting and order of calls.
 - **Faults in just one core, stuck bits included, never change what the program does.** Take one undisturbed core, give it the inputs that weren't taken back, and run it for `instructions_done()` instructions. Since its last reset, the pair has sent the same outputs, consumed the same inputs and left the same memory. So no output is skipped or repeated, and no input is consumed twice. The pair only waits, halts or traps where that core would. This also holds if the cores take turns to have faults, as long as each `run` starts with one core that has no stuck bit and no flip that's still to be compared.
 - **A trial whose faults all target the lead, or all the trailing core, is never `:wrong`,** in a list or in a sweep. A campaign's `run` gives one result for each trial, in order, with that trial's faults.
+- **Every trial, and every reference run, ends by its deadline,** whatever the program, the settings and the faults. `Campaign(…)` and a campaign's `run` and `sweep` never loop forever. Neither the pair nor the core with no checking runs a cycle past the deadline, and a trial is only `:late` if it got that far.
 - **Only what both cores produce is released,** whatever is flipped. A write is released exactly when the trailing core's effect and registers match the lead's from `lag` cycles before. Memory holds just those stores, and `run` reports just those outputs, once each and in order.
 - **Each disagreement is reported,** with its cycle, both effects and whether it was a safe stop. It releases nothing and consumes no input, and a retry puts both cores at the checkpoint.
 - **The cores never disagree unless a bit was flipped,** by a caller or by being stuck.
@@ -178,7 +179,7 @@ The compiler also checks that making a checkpoint or a retry allocates nothing, 
 
 ### Where the proofs stop
 - They compare the cores with machine/meaning.stet, which is the table above written out by hand. A mistake in both it and the core would only show in the tests.
-- They're about calls that return. The counts of cycles, instructions, inputs and a trial's retries are checked for overflow at run time, and would panic past 2^56.
+- They're about calls that return, apart from the proof that a campaign's calls end, which counts a panic as an end. The counts of cycles, instructions, inputs and a trial's retries are checked for overflow at run time, and would panic past 2^56.
 - They don't say that the pair gets anything done, even with no faults. That the lead reads an input when there is one, and doesn't go on waiting, is only tested. Enough flips can always force a safe stop or make a trial late.
 - Going back undoes flips that hadn't been compared. That only a retry or `take_back` sends a core back is only tested, and so is how far `take_back` sends it when there are faults.
 
@@ -205,7 +206,7 @@ Random programs, inputs, take-backs, flips and stuck bits, with lags of up to 30
 | specs/ | The terms that the claims use. Most claims start from `is_valid`, which `Pair(…)` is proved to make true and every call to keep true. |
 | proofs/ | Lemmas, and the proofs that `stet prove --thorough` has saved. |
 | tests/ | The tests that `stet test` runs, which see the package as a user does. A .tests file beside a module, such as lockstep.tests, tests it from inside. |
-| test/ | Scripts, which are whole programs that check the largest inputs, time and memory. They only run with `stet test --scripts`, which looks for them in a folder of this name. |
+| test/ | Scripts, which are whole programs that check the largest inputs, time and memory, and that adding the package warns of no loop that may not terminate. They only run with `stet test --scripts`, which looks for them in a folder of this name. |
 | demo/, bench/ | The pump, and the benchmark. |
 
 NOTES.md has the rules that must always hold, and the finer rules that this page leaves out.
