@@ -230,6 +230,7 @@ fn Campaign.outcome(self, run: Run) -> Outcome {
 
 fn Campaign.would_fail_alone(self, schedule: [Fault]) -> Bool {
   proved require is_schedule(schedule, @deadline)
+  claim every run_alone returned lone { lone.cycle <= @deadline }
 
   alone = run_alone(@program, @inputs, schedule, @deadline, @output_limit())
   alone.status == :running or alone.behavior().is_wrong(@expected())
